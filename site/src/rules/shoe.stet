@@ -1,0 +1,92 @@
+// A shoe is a bar that has passed inspection. Only a Shoe can be thrown.
+import ./bar { Bar, bar_width, link_count }
+import ./geometry { Point, is_within, segments_meet, squared_distance }
+
+// The opening is the clear space between the tips. It has to let in a common stake, and a bar
+// that's open much wider than a hand is just a bent bar.
+pub const narrowest_opening = 1200
+pub const widest_opening = 7000
+
+pub type Flaw = crosses_itself | touches_itself | too_narrow | too_wide
+
+pub type Shoe { pub readonly bar: Bar, pub readonly joints: List<Point> }
+  claim @joints.size == link_count + 1
+  claim every i in 0..link_count { bar.is_link(@joints[i], @joints[i + 1]) }
+  claim never_crosses(@joints)
+  claim has_opening(@joints)
+
+// No link meets another, apart from its two neighbors.
+spec fn never_crosses(joints: [Point]) -> Bool {
+  every later in 2..link_count {
+    every earlier in 0..later - 1 {
+      not segments_meet(joints[earlier], joints[earlier + 1], joints[later], joints[later + 1])
+    }
+  }
+}
+
+spec fn has_opening(joints: [Point]) -> Bool {
+  1800 * 1800 <= squared_distance(joints[0], joints[link_count]) <= 7600 * 7600
+}
+
+pub fn Shoe.forge(bar: Bar) -> Shoe fails Flaw {
+  claim if succeeds { result.bar == bar and result.joints == bar.joints() }
+  claim succeeds
+    == (never_crosses(bar.joints())
+      and has_opening(bar.joints())
+      and find_touch(bar.joints()) is none)
+
+  joints = bar.joints()
+  if find_crossing(joints) is not none { fail Flaw.crosses_itself }
+
+  span = squared_distance(joints[0], joints[link_count])
+  (least, most) = (narrowest_opening + bar_width, widest_opening + bar_width)
+  if span < least * least { fail Flaw.too_narrow }
+  if span > most * most { fail Flaw.too_wide }
+  if find_touch(joints) is not none { fail Flaw.touches_itself }
+
+  Shoe { bar, joints }
+}
+
+pub fn flaw_of(bar: Bar) -> Flaw? {
+  _ = Shoe.forge(bar) catch flaw { return flaw }
+  none
+}
+
+// Returns a joint that's next to where the center line crosses itself.
+pub fn find_crossing(joints: [Point]) -> Point? {
+  require joints.size == link_count + 1
+
+  claim (result is none) == never_crosses(joints)
+
+  for later in 2..link_count {
+    for earlier in 0..later - 1 {
+      if segments_meet(joints[earlier], joints[earlier + 1], joints[later], joints[later + 1]) {
+        return joints[later]
+      }
+    }
+  }
+
+  none
+}
+
+// Returns a joint where the bar's thickness runs into a part that's more than two links away.
+pub fn find_touch(joints: [Point]) -> Point? {
+  require joints.size == link_count + 1
+
+  for i, joint in joints {
+    for link in 0..link_count {
+      is_neighbor = i - 3 <= link <= i + 2
+      if not is_neighbor and is_within(bar_width, joint, joints[link], joints[link + 1]) {
+        return joint
+      }
+    }
+  }
+
+  none
+}
+
+// The clear space between the tips, in inches.
+pub fn opening_of(joints: [Point]) -> F64 {
+  span = (joints[link_count].in_inches() - joints[0].in_inches()).length()
+  max(0.0, span - geometry.inches(bar_width))
+}
