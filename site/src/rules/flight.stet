@@ -1,0 +1,125 @@
+// Plays out one throw, from just short of the pit until the shoe is still. By then it's flying
+// lower than the top of a stake, so it can hit one before it lands.
+import ./body { Body, Pose, direction, half_width }
+import ./geometry { Vector }
+import ./motion { Contact, Motion }
+import ./pitch { Pitch, Stake, back_board, side_board }
+
+pub const step_seconds = 1.0 / 400.0
+const most_steps = 2000
+
+const entry_x = -44.0
+const air_speed = 110.0
+const seconds_in_air = 1.4
+
+const stake_bounce = 0.5
+const board_bounce = 0.2
+
+// A touch that's slower than this, in inches a second, makes no sound and isn't recorded.
+const faintest_clank = 3.0
+
+// Where the shoe would come down if nothing were in its way. Its angle there is the whole of its
+// turn since it left the hand.
+pub type Release = Pose
+
+// One blow against a stake. `push` is its direction, in the shoe's coordinates.
+pub data Clank { step: Int, stake: Stake, place: Vector, link: Int, push: Vector, speed: F64 }
+
+// There's a pose for each step, and the last is where the shoe rests.
+pub data Flight { poses: List<Pose>, landing_step: Int, clanks: List<Clank> }
+
+pub fn Flight.rest(self) -> Pose { @poses.last() else panic("a flight has at least one pose") }
+
+pub fn fly(body: Body, pitch: Pitch, release: Release) -> Flight {
+  stakes = pitch.stakes()
+  landing_step =
+    ((release.place.x - entry_x) / air_speed / step_seconds).to_int_clamped(1, most_steps)
+  var motion = Motion {
+    pose: release,
+    velocity: Vector { x: air_speed, y: 0.0 },
+    spin: release.angle / seconds_in_air,
+  }
+
+  motion.advance(-F64(landing_step) * step_seconds)
+
+  var flight = Flight { poses: [motion.pose], landing_step, clanks: [] }
+  for step in 1..=most_steps {
+    motion.advance(step_seconds)
+    hit_boards(edit motion, body)
+    hit_stakes(edit motion, body, stakes, step, edit flight.clanks)
+    flight.poses.push(motion.pose)
+
+    if step == landing_step { land(edit motion, pitch) }
+    if step >= landing_step and not slide(edit motion, body, pitch) { break }
+  }
+
+  flight
+}
+
+fn land(edit motion: Motion, pitch: Pitch) {
+  motion.velocity = motion.velocity * pitch.ground.carry
+  motion.spin *= pitch.ground.carry
+}
+
+// Returns false once the ground would stop the shoe within a step or two.
+fn slide(edit motion: Motion, body: Body, pitch: Pitch) -> Bool {
+  slowing = pitch.ground.drag * step_seconds
+  motion.velocity.y += pitch.slope * step_seconds
+  motion.skid(body, slowing)
+  motion.energy(body) > 4.0 * slowing * slowing
+}
+
+// Moving clear of one contact can make another, as when a post is wedged between the tips. So this
+// goes round until there are none.
+fn hit_stakes(
+  edit motion: Motion,
+  body: Body,
+  stakes: [Stake],
+  step: Int,
+  edit clanks: List<Clank>,
+) {
+  for _ in 0..12 {
+    var is_clear = true
+    for stake in stakes {
+      (contact, link) = stake_contact(motion.pose, body, stake) else continue
+      is_clear = false
+      push = contact.normal.rotate(direction(-motion.pose.angle))
+      speed = motion.rebound(body, contact, stake_bounce)
+      if speed > faintest_clank {
+        clanks.push(Clank { step, stake, place: contact.place, link, push, speed })
+      }
+    }
+
+    if is_clear { return }
+  }
+}
+
+// The deepest overlap between the shoe and the stake, and the link that it's on.
+fn stake_contact(pose: Pose, body: Body, stake: Stake) -> (Contact, Int)? {
+  if (stake.place - pose.place).length() > body.reach + stake.radius { return none }
+
+  nearest = body.nearest_to(pose.to_shoe(stake.place))
+  depth = stake.radius + half_width - nearest.distance
+  if depth < 1e-4 { return none }
+
+  normal = try (pose.to_pit(nearest.place) - stake.place).normalize()
+  (Contact { place: stake.place + normal * stake.radius, normal, depth }, nearest.link)
+}
+
+fn hit_boards(edit motion: Motion, body: Body) {
+  hit_board(edit motion, body, Vector { x: 1.0, y: 0.0 }, back_board)
+  hit_board(edit motion, body, Vector { x: 0.0, y: motion.pose.place.y.sign() }, side_board)
+}
+
+// The board stands `distance` from the origin, in the direction `outward`.
+fn hit_board(edit motion: Motion, body: Body, outward: Vector, distance: F64) {
+  if motion.pose.place.dot(outward) + body.reach < distance { return }
+
+  for joint in body.joints {
+    place = motion.pose.to_pit(joint)
+    depth = place.dot(outward) + half_width - distance
+    if depth > 0.0 {
+      _ = motion.rebound(body, Contact { place, normal: -outward, depth }, board_bounce)
+    }
+  }
+}

@@ -1,0 +1,105 @@
+import math { pi, tau }
+import ./bar { Bar }
+import ./patterns { Pattern }
+import ./shoe { Shoe }
+
+fn body_of(pattern: Pattern) -> Body { Body(pattern.shoe().joints) }
+
+fn release_at(x: F64, y: F64, turns: F64) -> Release {
+  Pose { place: Vector { x, y }, angle: turns * tau }
+}
+
+test "a shoe with a clear path lands where it was sent, turned as far as it was turned" {
+  flight = fly(body_of(:league), :clay, release_at(-20.0, 8.0, 1.25))
+  landing = flight.poses[flight.landing_step]
+  expect (landing.place - Vector { x: -20.0, y: 8.0 }).length() < 1e-9
+  expect landing.angle.is_near(2.5 * pi, 1e-9) and flight.clanks.is_empty()
+}
+
+fn skid_on(pitch: Pitch) -> Vector {
+  fly(body_of(:league), pitch, release_at(-30.0, -9.0, 0.0)).rest().place
+    - Vector { x: -30.0, y: -9.0 }
+}
+
+test "a skid is as long as speed squared over twice the drag" {
+  expect skid_on(:backyard).x.is_near(66.0 * 66.0 / 340.0, 0.15)
+  expect skid_on(:clay).x.is_near(49.5 * 49.5 / 520.0, 0.15)
+}
+
+test "only the hill pulls a shoe aside" {
+  expect skid_on(:backyard).y.abs() < 1e-6 and skid_on(:hill).y > 3.0
+}
+
+test "a bar balances at the middle of its weight" {
+  square = Body(Bar.symmetric([0, 0, 30, 30, 30, 0, 0, 0, 0, 0, 0, 0, 0, 0, 0]).joints())
+
+  // The middles of an arm's links are 0, 0, 0.15 and 0.56 up, and then eleven more average 4.12.
+  expect square.balance.x.is_near(0.0, 1e-9) and square.balance.y.is_near(-46.03 / 15.0, 1e-9)
+
+  // The straight arm's middles average 4.5 to the right, and the upright one's add up to 11.59
+  // left.
+  upright: bar.Arm = [30, 30, 30, 0, 0, 0, 0, 0, 0, 0, 0, 0, 0, 0, 0]
+  lopsided = Body(Bar { left: upright, right: List.filled(15, 0) }.joints())
+  expect lopsided.balance.x.is_near((15.0 * 4.5 - 11.59) / 30.0, 1e-9)
+}
+
+test "a blow in line with the balance point bounces straight back, and one off it spins the shoe" {
+  body = body_of(:league)
+  moving = Motion {
+    pose: release_at(0.0, 0.0, 0.0),
+    velocity: Vector { x: 10.0, y: 0.0 },
+    spin: 0.0,
+  }
+
+  ahead = Contact {
+    place: Vector { x: 3.0, y: 0.0 },
+    normal: Vector { x: -1.0, y: 0.0 },
+    depth: 0.0,
+  }
+
+  var square = copy moving, glancing = copy moving
+  expect square.rebound(body, ahead, 0.5) == 10.0
+  expect square.velocity.x == -5.0 and square.spin == 0.0
+  _ = glancing.rebound(body, Contact { ..ahead, place: Vector { x: 3.0, y: 2.0 } }, 0.5)
+  expect glancing.spin > 1.0 and glancing.energy(body) < moving.energy(body)
+}
+
+type Along = Int where -34 <= it <= 14
+type Across = Int where -40 <= it <= 40
+type Turn = Int where 0 <= it <= 100
+type Tweak = Int where -12 <= it <= 12
+
+// A pattern with some of its bends changed, if that's still a legal shoe.
+fn tweaked(pattern: Pattern, tweaks: [Tweak]) -> Shoe? {
+  var bar = pattern.bar()
+  for i, tweak in tweaks {
+    edit arm = if i % 2 == 0 { bar.left } else { bar.right }
+    joint = 14 - i / 2 % 15
+    arm[joint] = (arm[joint] + tweak).clamp(-40, 40)
+  }
+
+  Shoe.forge(bar) catch _ { return none }
+}
+
+test "any shoe comes to rest inside the boards, and never sinks into a stake" (
+  pattern: Pattern,
+  tweaks: List<Tweak>,
+  pitch: Pitch,
+  along: Along,
+  across: Across,
+  turn: Turn,
+) {
+  body = Body((tweaked(pattern, tweaks) else return).joints)
+  flight = fly(body, pitch, release_at(F64(along), F64(across) / 4.0, F64(turn) / 37.0))
+  expect flight.poses.size < most_steps
+
+  for place in body.joints.map(joint => flight.rest().to_pit(joint)) {
+    expect place.x < back_board and place.y.abs() < side_board
+  }
+
+  for stake in pitch.stakes() {
+    for pose in flight.poses {
+      expect body.nearest_to(pose.to_shoe(stake.place)).distance > stake.radius + half_width - 0.05
+    }
+  }
+}
