@@ -9,18 +9,19 @@ pub const step_seconds = 1.0 / 400.0
 const most_steps = 2000
 
 const entry_x = -44.0
-const air_speed = 110.0
+const air_speed = 150.0
 const seconds_in_air = 1.4
 
-const stake_bounce = 0.5
+const stake_bounce = 0.75
 const board_bounce = 0.2
 
 // A touch that's slower than this, in inches a second, makes no sound and isn't recorded.
 const faintest_clank = 3.0
 
-// Where the shoe would come down if nothing were in its way. Its angle there is the whole of its
-// turn since it left the hand.
-pub type Release = Pose
+// `landing` is where the shoe would come down if nothing were in its way, and its angle is the
+// whole of the turn since it left the hand. `liveliness` scales the speed that this spot of ground
+// leaves it.
+pub data Release { landing: Pose, liveliness: F64 = 1.0 }
 
 // One blow against a stake. `push` is its direction, in the shoe's coordinates.
 pub data Clank { step: Int, stake: Stake, place: Vector, link: Int, push: Vector, speed: F64 }
@@ -33,11 +34,11 @@ pub fn Flight.rest(self) -> Pose { @poses.last() else panic("a flight has at lea
 pub fn fly(body: Body, pitch: Pitch, release: Release) -> Flight {
   stakes = pitch.stakes()
   landing_step =
-    ((release.place.x - entry_x) / air_speed / step_seconds).to_int_clamped(1, most_steps)
+    ((release.landing.place.x - entry_x) / air_speed / step_seconds).to_int_clamped(1, most_steps)
   var motion = Motion {
-    pose: release,
+    pose: release.landing,
     velocity: Vector { x: air_speed, y: 0.0 },
-    spin: release.angle / seconds_in_air,
+    spin: release.landing.angle / seconds_in_air,
   }
 
   motion.advance(-F64(landing_step) * step_seconds)
@@ -49,16 +50,16 @@ pub fn fly(body: Body, pitch: Pitch, release: Release) -> Flight {
     hit_stakes(edit motion, body, stakes, step, edit flight.clanks)
     flight.poses.push(motion.pose)
 
-    if step == landing_step { land(edit motion, pitch) }
+    if step == landing_step { land(edit motion, pitch.ground.carry * release.liveliness) }
     if step >= landing_step and not slide(edit motion, body, pitch) { break }
   }
 
   flight
 }
 
-fn land(edit motion: Motion, pitch: Pitch) {
-  motion.velocity = motion.velocity * pitch.ground.carry
-  motion.spin *= pitch.ground.carry
+fn land(edit motion: Motion, carry: F64) {
+  motion.velocity = motion.velocity * carry
+  motion.spin *= carry
 }
 
 // Returns false once the ground would stop the shoe within a step or two.

@@ -6,7 +6,7 @@ import ./shoe { Shoe }
 fn body_of(pattern: Pattern) -> Body { Body(pattern.shoe().joints) }
 
 fn release_at(x: F64, y: F64, turns: F64) -> Release {
-  Pose { place: Vector { x, y }, angle: turns * tau }
+  Release { landing: Pose { place: Vector { x, y }, angle: turns * tau } }
 }
 
 test "a shoe with a clear path lands where it was sent, turned as far as it was turned" {
@@ -17,13 +17,14 @@ test "a shoe with a clear path lands where it was sent, turned as far as it was 
 }
 
 fn skid_on(pitch: Pitch) -> Vector {
-  fly(body_of(:league), pitch, release_at(-30.0, -9.0, 0.0)).rest().place
-    - Vector { x: -30.0, y: -9.0 }
+  fly(body_of(:league), pitch, release_at(-40.0, -9.0, 0.0)).rest().place
+    - Vector { x: -40.0, y: -9.0 }
 }
 
 test "a skid is as long as speed squared over twice the drag" {
-  expect skid_on(:backyard).x.is_near(66.0 * 66.0 / 340.0, 0.15)
-  expect skid_on(:clay).x.is_near(49.5 * 49.5 / 520.0, 0.15)
+  // A shoe arrives at 150 inches a second. Sand leaves it 105 of that, and clay 90.
+  expect skid_on(:backyard).x.is_near(105.0 * 105.0 / 280.0, 0.2)
+  expect skid_on(:clay).x.is_near(90.0 * 90.0 / 380.0, 0.2)
 }
 
 test "only the hill pulls a shoe aside" {
@@ -46,7 +47,7 @@ test "a bar balances at the middle of its weight" {
 test "a blow in line with the balance point bounces straight back, and one off it spins the shoe" {
   body = body_of(:league)
   moving = Motion {
-    pose: release_at(0.0, 0.0, 0.0),
+    pose: release_at(0.0, 0.0, 0.0).landing,
     velocity: Vector { x: 10.0, y: 0.0 },
     spin: 0.0,
   }
@@ -64,7 +65,7 @@ test "a blow in line with the balance point bounces straight back, and one off i
   expect glancing.spin > 1.0 and glancing.energy(body) < moving.energy(body)
 }
 
-type Along = Int where -34 <= it <= 14
+type Along = Int where -34 <= it <= 26
 type Across = Int where -40 <= it <= 40
 type Turn = Int where 0 <= it <= 100
 type Tweak = Int where -12 <= it <= 12
@@ -88,9 +89,11 @@ test "any shoe comes to rest inside the boards, and never sinks into a stake" (
   along: Along,
   across: Across,
   turn: Turn,
+  liveliness: Tweak,
 ) {
   body = Body((tweaked(pattern, tweaks) else return).joints)
-  flight = fly(body, pitch, release_at(F64(along), F64(across) / 4.0, F64(turn) / 37.0))
+  release = release_at(F64(along), F64(across) / 3.0, F64(turn) / 37.0)
+  flight = fly(body, pitch, Release { ..release, liveliness: 1.0 + F64(liveliness) / 50.0 })
   expect flight.poses.size < most_steps
 
   for place in body.joints.map(joint => flight.rest().to_pit(joint)) {

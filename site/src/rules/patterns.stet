@@ -17,7 +17,7 @@ pub fn Pattern.bar(self) -> Bar {
     :league => Bar.symmetric([2, 6, 10, 14, 16, 14, 12, 9, 6, 4, 3, 2, 2, 20, 40])
     :crab => Bar.symmetric([0, 2, 4, 8, 12, 16, 18, 16, 12, 8, 8, 16, 30, 40, 40])
     :lyre => Bar.symmetric([2, 8, 14, 20, 22, 20, 16, 12, 4, -6, -16, -20, -14, -6, -2])
-    :moon => Bar.symmetric([4, 8, 8, 8, 8, 8, 8, 8, 8, 8, 8, 8, 8, 8, 8])
+    :moon => Bar.symmetric([4, 9, 9, 9, 9, 9, 8, 8, 8, 8, 8, 8, 8, 8, 8])
     :crook => Bar {
       left: [4, 12, 16, 18, 16, 10, 6, 2, 0, 0, 0, 0, -4, -6, -6],
       right: [2, 6, 10, 14, 16, 14, 12, 10, 8, 8, 10, 16, 30, 40, 40],

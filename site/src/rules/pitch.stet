@@ -10,9 +10,9 @@ pub const side_board = 16.0
 // `carry` is the share of its speed that a shoe keeps as it lands, and `drag` is how fast a skid
 // slows, in inches a second squared.
 pub table Ground | title: Str | carry: F64 | drag: F64 {
-  sand           | "sand"     | 0.6        | 170.0
-  clay           | "clay"     | 0.45       | 260.0
-  hardpan        | "hardpan"  | 0.7        | 130.0
+  sand           | "sand"     | 0.7        | 140.0
+  clay           | "clay"     | 0.6        | 190.0
+  hardpan        | "hardpan"  | 0.78       | 125.0
 }
 
 // A stake that doesn't count is only there to get in the way.
@@ -24,7 +24,7 @@ pub table Pitch | title: Str     | ground: Ground | slope: F64 | note: Str {
   clay          | "Blue Clay"    | :clay          | 0.0        | "A shoe stops nearly where it drops."
   twins         | "The Twins"    | :sand          | 0.0        | "Either stake counts, and each gets in the other's way."
   post          | "Fence Post"   | :clay          | 0.0        | "A post three inches thick. Will your opening take it?"
-  hill          | "Hardpan Hill" | :hardpan       | 45.0       | "Fast ground that falls away to the right."
+  hill          | "Hardpan Hill" | :hardpan       | 30.0       | "Fast ground that falls away to the right."
   gate          | "Gatekeeper"   | :sand          | 0.0        | "The black stake scores nothing, and stops wide shoes."
 }
 

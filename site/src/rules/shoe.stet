@@ -5,7 +5,7 @@ import ./geometry { Point, is_within, segments_meet, squared_distance }
 // The opening is the clear space between the tips. It has to let in a common stake, and a bar
 // that's open much wider than a hand is just a bent bar.
 pub const narrowest_opening = 1200
-pub const widest_opening = 7000
+pub const widest_opening = 6000
 
 pub type Flaw = crosses_itself | touches_itself | too_narrow | too_wide
 
@@ -25,7 +25,7 @@ spec fn never_crosses(joints: [Point]) -> Bool {
 }
 
 spec fn has_opening(joints: [Point]) -> Bool {
-  1800 * 1800 <= squared_distance(joints[0], joints[link_count]) <= 7600 * 7600
+  1800 * 1800 <= squared_distance(joints[0], joints[link_count]) <= 6600 * 6600
 }
 
 pub fn Shoe.forge(bar: Bar) -> Shoe fails Flaw {

@@ -1,0 +1,99 @@
+// The judge looks at where a shoe came to rest, and tells how it got there.
+import math { pi }
+import ./bar { link_count }
+import ./body { Body, Pose, half_width }
+import ./flight { Clank, Flight, Release }
+import ./geometry { Point }
+import ./pitch { Pitch, Stake }
+import ./ringer { Hold, hold_on, surrounds }
+import ./scoring { Lie, Tenths }
+import ./shoe { Shoe }
+
+// The links at each end of the bar that count as its hook.
+const hook_links = 3
+
+pub table Fate | title: Str         | story: Str                                        | is_ringer: Bool {
+  clean        | "Ringer!"          | "It went straight on, and stayed."                | true
+  hooked       | "Hooked ringer!"   | "It tried to leave, and a hook caught the stake." | true
+  spun         | "Spinning ringer!" | "It swung right round the stake, and held on."    | true
+  on_the_line  | "Not quite"        | "It's round the stake, but the line between its tips doesn't clear." | false
+  flew_free    | "Flew free"        | "It had the stake, and then let it go."           | false
+  glanced      | "Clanged off"      | "It hit a stake without getting round one that counts." | false
+  missed       | "A miss"           | "It never touched a stake."                       | false
+}
+
+// A throw that has been played out and judged.
+pub data Shot { flight: Flight, lie: Lie, fate: Fate }
+
+pub fn pitch_shoe(shoe: Shoe, pitch: Pitch, release: Release) -> Shot {
+  body = Body(shoe.joints)
+  flight = flight.fly(body, pitch, release)
+  lie = lie_of(shoe, body, pitch, flight.rest())
+  fate = if lie == :ringer {
+    ringer_fate(shoe, body, flight)
+  } else {
+    other_fate(shoe, body, pitch, flight)
+  }
+
+  Shot { flight, lie, fate }
+}
+
+// Only the resting pose decides this. A shoe that's round two stakes is still one ringer.
+fn lie_of(shoe: Shoe, body: Body, pitch: Pitch, rest: Pose) -> Lie {
+  claim (result == :ringer)
+    == pitch.stakes().any(stake => stake.counts and hold_at(shoe, body, rest, stake) == :ringer)
+
+  stakes = pitch.stakes()
+  if stakes.any(stake => stake.counts and hold_at(shoe, body, rest, stake) == :ringer) {
+    return :ringer
+  }
+
+  gaps = stakes.filter(stake => stake.counts).map(stake => gap_to(body, rest, stake))
+  :away(gaps.min() else panic("every pitch has a stake that counts"))
+}
+
+fn gap_to(body: Body, rest: Pose, stake: Stake) -> Tenths {
+  gap = body.nearest_to(rest.to_shoe(stake.place)).distance - half_width - stake.radius
+  (gap * 10.0).round().to_int_clamped(low: 0)
+}
+
+fn hold_at(shoe: Shoe, body: Body, pose: Pose, stake: Stake) -> Hold {
+  hold_on(shoe, seen_from_shoe(body, pose, stake), geometry.mils(stake.radius))
+}
+
+fn seen_from_shoe(body: Body, pose: Pose, stake: Stake) -> Point {
+  geometry.nearest_point(pose.to_shoe(stake.place) + body.balance)
+}
+
+// The blows that were struck from inside the shoe, by a stake that counts.
+fn inside_clanks(shoe: Shoe, body: Body, flight: Flight) -> List<Clank> {
+  flight.clanks.filter(clank => {
+    clank.stake.counts
+      and surrounds(shoe, seen_from_shoe(body, flight.poses[clank.step], clank.stake))
+  })
+}
+
+fn ringer_fate(shoe: Shoe, body: Body, flight: Flight) -> Fate {
+  clanks = inside_clanks(shoe, body, flight)
+  first = clanks.first() else return :clean
+  if (flight.rest().angle - flight.poses[first.step].angle).abs() > pi * 0.75 { return :spun }
+  if clanks.any(clank => is_catch(body, clank)) { :hooked } else { :clean }
+}
+
+// A hook catches when the stake pulls it toward the opening, and so holds the shoe back.
+fn is_catch(body: Body, clank: Clank) -> Bool {
+  outward = (body.joints[0] + body.joints[link_count]).normalize_or_zero()
+  is_on_hook = clank.link < hook_links or clank.link >= link_count - hook_links
+  is_on_hook and clank.push.dot(outward) > 0.5
+}
+
+fn other_fate(shoe: Shoe, body: Body, pitch: Pitch, flight: Flight) -> Fate {
+  rest = flight.rest()
+  if pitch.stakes()
+      .any(stake => stake.counts and hold_at(shoe, body, rest, stake) == :on_the_line) {
+    return :on_the_line
+  }
+
+  if not inside_clanks(shoe, body, flight).is_empty() { return :flew_free }
+  if flight.clanks.is_empty() { :missed } else { :glanced }
+}
