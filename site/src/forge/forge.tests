@@ -1,0 +1,87 @@
+import test_tabs { BrowserTab, css, open_tab }
+
+with test_tabs
+
+fn outline(tab: BrowserTab) -> Text { tab.attribute(css(".anvil .edge"), "points") else "" }
+fn opening(tab: BrowserTab) -> List<Text> { tab.texts(css(".opening")) }
+
+fn point_at(tab: BrowserTab, x: F64, y: F64) { tab.point_at(css(".anvil"), x, y) }
+
+// The farrier's shoe has its right tip at (2.03, -7.25).
+fn pull_tip_to(tab: BrowserTab, x: F64, y: F64) {
+  point_at(tab, 2.03, -7.25)
+  tab.pointer_down()
+  point_at(tab, x, y)
+}
+
+test "dragging a tip bends both arms, and the shoe outlasts a reload" {
+  tab = open_tab("/")
+  expect opening(tab) == ["3.5 in"]
+  pull_tip_to(tab, 1.3, -6.65)
+  tab.pointer_up()
+  expect opening(tab) == ["2.0 in"]
+  tab.reload()
+  expect opening(tab) == ["2.0 in"]
+}
+
+test "with the mirror off, only one arm moves" {
+  tab = open_tab("/")
+  tab.click("Mirror")
+  pull_tip_to(tab, 3.03, -6.95)
+  tab.pointer_up()
+  expect opening(tab) == ["4.5 in"]
+}
+
+test "a shape that crosses itself is marked, and springs back" {
+  tab = open_tab("/")
+  before = outline(tab)
+  pull_tip_to(tab, -1.5, -5.0)
+  expect tab.texts(css(".advice")) == ["The bar crosses itself. Let go here, and it springs back."]
+  expect tab.count(css(".fault")) == 1 and outline(tab) != before
+
+  tab.pointer_up()
+  expect tab.texts(css(".advice")) == ["Refused. The bar crosses itself. Your shoe is as it was."]
+  expect outline(tab) == before and tab.is_disabled("Undo")
+}
+
+test "Escape gives up a pull, and a press away from the grips starts none" {
+  tab = open_tab("/")
+  before = outline(tab)
+  pull_tip_to(tab, 1.3, -6.65)
+  tab.press("escape")
+  point_at(tab, 1.4, -6.5)
+  tab.pointer_up()
+  expect outline(tab) == before
+
+  point_at(tab, 6.0, -1.0)
+  tab.pointer_down()
+  point_at(tab, 5.0, -2.0)
+  tab.pointer_up()
+  expect outline(tab) == before and tab.is_disabled("Undo")
+}
+
+test "the arrow keys bend the bar until the opening is too narrow" {
+  tab = open_tab("/")
+  for _ in 0..9 { tab.press_in("The right tip", "left") }
+  expect tab.has_text(css(".advice"), "Refused. The opening is under 1.2 inches.")
+  inches = (opening(tab)[0].strip_suffix(" in") else "").to_float() else 0.0
+  expect 1.2 <= inches < 1.6
+}
+
+test "a pattern can be undone and redone" {
+  tab = open_tab("/")
+  tab.click("Crook")
+  expect opening(tab) == ["4.6 in"] and not tab.is_checked("Mirror")
+  tab.press("ctrl+z")
+  expect opening(tab) == ["3.5 in"] and tab.is_checked("Mirror")
+  tab.click("Redo")
+  expect opening(tab) == ["4.6 in"] and tab.is_disabled("Redo")
+}
+
+test "a crossed bar that's put into storage never becomes the shoe" {
+  tab = open_tab("/")
+  tab.click("Crook")
+  arm = "[10,20,20,20,20,20,10,10,0,0,0,0,0,0,0]"
+  tab.store(:local, "shoe", "\{\"bar\":\{\"left\":{arm},\"right\":{arm}}}")
+  expect opening(tab) == ["3.5 in"] and tab.is_disabled("Undo")
+}
