@@ -53,7 +53,8 @@ body {
   background: var(--panel);
 }
 
-.panel h2 { font-size: 1.1rem; }
+.panel h2 { font-size: 1.15rem; }
+.page :is(h1, h2, h3, p, ul, ol) { margin: 0; }
 .hint { color: var(--muted-foreground); font-size: 0.875rem; }
 
 @media (max-width: 58rem) {
@@ -75,3 +76,8 @@ button.tile {
 
 button.tile:hover { border-color: #ffffff40; }
 button.tile[aria-pressed="true"] { border-color: var(--ember); background: #382616; }
+
+button.big { min-height: 2.75rem; font-size: 1.05rem; font-weight: 600; }
+
+.masthead [role="tablist"] { gap: 1.5rem; margin: 0; }
+.masthead [role="tab"] { gap: 0.45rem; font-size: 1rem; }

@@ -1,17 +1,24 @@
+import icons { Icon }
 import widgets/shortcuts
+import widgets/tabs
 import ./forge/forge { Forge }
 import ./forge/workshop
+import ./practice/practice { Practice }
+import ./rooms { Room }
 
 type Command = undo | redo | let_go
 
-const commands = [
+const forge_commands = [
   shortcuts.Command { id: Command.undo, label: "Undo a bend", keys: "mod+z" },
   shortcuts.Command { id: Command.redo, label: "Redo a bend", keys: "mod+shift+z" },
   shortcuts.Command { id: Command.let_go, label: "Give up a pull", keys: "escape" },
 ]
 
-fn run(command: Command) {
-  match command {
+var listener = shortcuts.Listener()
+
+fn hear_key(event: KeyEvent) {
+  if rooms.current != :forge { return }
+  match @listener.press(event, forge_commands) else return {
     :undo => workshop.undo()
     :redo => workshop.redo()
     :let_go => workshop.cancel_pull()
@@ -19,15 +26,33 @@ fn run(command: Command) {
 }
 
 view Page() {
-  var listener = shortcuts.Listener()
-
-  <div
-    class="page dark"
-    on.keydown={if @listener.press(event, commands) is some(command) { run(command) }}
-  >
+  <div class="page dark" on.keydown={hear_key(event)}>
     <header class="masthead">
       <h1><img src="/icon.svg" alt="" width="30" height="30"/>"Forge and Pitch"</h1>
+      <tabs.Tabs
+        id="rooms"
+        aria-label="Rooms"
+        items={Room.all}
+        selected={rooms.current}
+        on.select={rooms.enter(value)}
+      >
+        view label(room) { <RoomIcon room={room}/> {room.title} }
+      </tabs.Tabs>
     </header>
-    <main><Forge/></main>
+    <main>
+      <tabs.Panel id="rooms">
+        match rooms.current {
+          :forge => <Forge/>
+          :practice => <Practice/>
+        }
+      </tabs.Panel>
+    </main>
   </div>
+}
+
+view RoomIcon(room: Room) {
+  match room {
+    :forge => <Icon name={icons.anvil}/>
+    :practice => <Icon name={icons.target}/>
+  }
 }

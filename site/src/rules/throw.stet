@@ -11,6 +11,7 @@ pub const stake_distance = 480
 pub const shortest = 462
 pub const longest = 492
 pub const most_turn = 900
+pub const turn_step = 5
 pub const widest_line = 16
 
 // Inches from the pitcher to where the shoe should land.
@@ -29,6 +30,8 @@ pub Aim is Json
 // The same `luck` always makes the hand stray in the same way, so a throw can be played again.
 pub data Throw { aim: Aim, luck: Int }
 pub Throw is Json
+
+pub const kinds_of_luck = 1_000_000_000
 
 // How much a hand strays, compared with the player's.
 pub const usual_shake = 1.0
@@ -51,6 +54,14 @@ pub fn Aim.moved_to(self, place: Vector) -> Aim {
     turn: @turn,
     line: (place.y * 2.0).round().to_int_clamped(-widest_line, widest_line),
   }
+}
+
+// The nearest aim whose shoe lands with its front toward this place.
+pub fn Aim.turned_toward(self, place: Vector) -> Aim {
+  offset = place - @target().place
+  change = (offset.x.atan2(-offset.y).to_degrees() - F64(@turn) + 180.0).floor_mod(360.0) - 180.0
+  steps = ((F64(@turn) + change) / F64(turn_step)).round().to_int_clamped(0, most_turn / turn_step)
+  Aim { ..self, turn: steps * turn_step }
 }
 
 // The standard deviation of each part of a landing. Spin holds a shoe on its line, but the more it

@@ -10,6 +10,13 @@ test "an aim that's dragged out of range stops at the edge" {
   expect Aim {}.moved_to(Vector { x: -99.0, y: 99.0 }) == Aim { distance: 462, line: 16 }
 }
 
+test "turning an aim goes the short way round, and keeps its whole turns" {
+  aim = Aim { distance: 480, turn: 700 }
+  expect aim.turned_toward(Vector { x: 5.0, y: 0.0 }).turn == 810
+  expect aim.turned_toward(Vector { x: -5.0, y: 0.0 }).turn == 630
+  expect Aim { ..aim, turn: 10 }.turned_toward(Vector { x: -5.0, y: 0.0 }).turn == 0
+}
+
 test "a hand strays by at most two and a half deviations, and a still one not at all" (
   throw: Throw,
 ) {

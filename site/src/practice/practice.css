@@ -1,0 +1,7 @@
+.pitches { display: grid; grid-template-columns: repeat(6, minmax(0, 1fr)); gap: 0.5rem; }
+.side { grid-row: span 2; }
+.room { grid-template-rows: auto 1fr; }
+
+@media (max-width: 36rem) {
+  .pitches { grid-template-columns: repeat(3, minmax(0, 1fr)); }
+}

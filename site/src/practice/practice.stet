@@ -1,0 +1,103 @@
+// The yard where the shoe can be thrown at any pitch, with nothing at stake.
+import ../forge/workshop
+import ../parts/iron
+import ../pit/aims { aim_on }
+import ../pit/controls { AimSliders, Report }
+import ../pit/pit { Pit }
+import ../pit/shoes { Thrown }
+import ../pit/scenery { Sign }
+import ../rules/pitch { Pitch }
+import ../rules/shoe { Shoe }
+import ../rules/throw { Throw, usual_shake }
+import ../rules/verdict
+
+var pitch = Pitch.backyard
+
+pub view Practice() {
+  // The count of ringers starts over for another pitch or another shoe.
+  <Session
+    key="{@pitch.name} {iron.center_line(workshop.shoe.joints)}"
+    pitch={@pitch}
+    shoe={workshop.shoe}
+  />
+}
+
+view Session(pitch: Pitch, shoe: Shoe) {
+  var flying: Thrown? = none
+  var latest: Thrown? = none
+  var throws = 0
+  var ringers = 0
+
+  fn throw_one() {
+    settle()
+    release =
+      Throw { aim: aim_on(pitch), luck: Random.below(throw.kinds_of_luck) }.release(usual_shake)
+    @flying = Thrown {
+      number: @throws,
+      shoe,
+      finish: :steel,
+      shot: verdict.pitch_shoe(shoe, pitch, release),
+    }
+  }
+
+  fn settle() {
+    thrown = @flying.take() else return
+    @throws += 1
+    if thrown.shot.lie == :ringer { @ringers += 1 }
+    @latest = thrown
+  }
+
+  <div class="room">
+    <section class="stage" aria-label="The pit">
+      <Pit
+        pitch={pitch}
+        aimed={if @flying is none { some(copy shoe) } else { none }}
+        resting={if @latest is some(thrown) and @flying is none { [thrown] } else { [] }}
+        flying={@flying}
+        on.rest={settle()}
+      ></Pit>
+    </section>
+    <div class="side">
+      <section class="panel">
+        <h2>"{pitch.title}"</h2>
+        <p class="hint">{pitch.note}</p>
+        <AimSliders pitch={pitch}/>
+        <button class="primary big" on.click={throw_one()}>"Throw"</button>
+      </section>
+      <section class="panel" role="status">
+        if @latest is some(thrown) {
+          <Report thrown={thrown} pitch={pitch}/>
+          <p class="hint count">
+            "{@ringers.with_noun("ringer", "ringers")} from {@throws.with_noun("throw", "throws")}"
+          </p>
+        } else {
+          <p class="hint">
+            "Drag the chalk outline to where the shoe should land, and its knob to turn it. It keeps turning as it skids, and your hand is never quite steady."
+          </p>
+        }
+      </section>
+    </div>
+    <Pitches/>
+  </div>
+}
+
+view Pitches() {
+  <div class="pitches" role="group" aria-label="Pitch">
+    for choice in Pitch.all {
+      <button
+        class="tile"
+        id="pitch-{choice.name}"
+        aria-pressed={choice == @pitch}
+        on.click={choose(choice)}
+      >
+        <Sign pitch={choice}/>
+        {choice.title}
+      </button>
+    }
+  </div>
+}
+
+pub fn choose(pitch: Pitch) {
+  @pitch = pitch
+  Window.focus("pitch-{pitch.name}")
+}

@@ -1,0 +1,123 @@
+import math { pi }
+import test_tabs { BrowserTab, css, open_tab, wait }
+import ../rules/geometry { Vector }
+
+with test_tabs
+
+fn open_practice() -> BrowserTab {
+  tab = open_tab("/")
+  tab.set_frame_rate(10)
+  tab.click("Practice")
+  tab
+}
+
+fn settings(tab: BrowserTab) -> List<Text> { tab.texts(css(".slider b")) }
+
+fn numbers_in(tab: BrowserTab, selector: Str, attribute: Str) -> List<F64> {
+  text = tab.attribute(css(selector), attribute) else panic("{selector} has no {attribute}")
+  words = text.replace("(", " ").replace(")", " ").replace(",", " ")
+  words.words().list().filter_map(word => word.to_float())
+}
+
+test "the sliders move the chalk outline, and each pitch remembers its own aim" {
+  tab = open_practice()
+  expect settings(tab) == ["39 ft 2 in", "1.25 turns", "Straight"]
+  tab.type("Distance", "483")
+  tab.type("Turn", "630")
+  tab.type("Line", "-5")
+  expect settings(tab) == ["40 ft 3 in", "1.75 turns", "2.5 in left"]
+  chalk = numbers_in(tab, ".chalk .placed", "transform")
+  expect chalk[0] == 3.0 and chalk[1] == -2.5 and chalk[2].is_near(630.0, 1e-9)
+
+  tab.click("Blue Clay")
+  expect settings(tab) == ["39 ft 2 in", "1.25 turns", "Straight"] and tab.is_focused("Blue Clay")
+  tab.reload()
+  tab.click("Practice")
+  expect settings(tab) == ["40 ft 3 in", "1.75 turns", "2.5 in left"]
+}
+
+test "the outline can be dragged, and turned by its knob" {
+  tab = open_practice()
+  tab.point_at(css(".pit"), -11.0, 1.0)
+  tab.pointer_down()
+  tab.point_at(css(".pit"), -16.0, 4.0)
+  tab.pointer_up()
+  tab.point_at(css(".pit"), 5.0, -5.0)
+  expect settings(tab) == ["38 ft 9 in", "1.25 turns", "3.0 in right"]
+
+  tab.point_at(css(".pit"), -8.0, 3.0)
+  tab.pointer_down()
+  tab.point_at(css(".pit"), -15.0, 12.0)
+  tab.pointer_up()
+  expect settings(tab) == ["38 ft 9 in", "1.50 turns", "3.0 in right"]
+}
+
+// The center line of the resting shoe, worked out from the drawing alone.
+fn drawn_shoe(tab: BrowserTab) -> List<Vector> {
+  [x, y, degrees, _, dx, dy] = numbers_in(
+    tab,
+    ".pit .resting .placed:last-child",
+    "transform",
+  ) else {
+    panic("the transform has another form")
+  }
+
+  turn = Vector { x: degrees.to_radians().cos(), y: degrees.to_radians().sin() }
+  numbers_in(tab, ".pit .resting .edge", "points")
+    .chunks(2)
+    .map(pair => Vector { x, y } + Vector { x: pair[0] + dx, y: pair[1] + dy }.rotate(turn))
+}
+
+// How far a segment passes from the stake's center, which is the origin.
+fn passes_at(a: Vector, b: Vector) -> F64 {
+  List.filled_by(401, i => a.mix(b, F64(i) / 400.0).length()).min() else 0.0
+}
+
+fn looks_like_ringer(joints: [Vector]) -> Bool {
+  turns = List.filled_by(
+    31,
+    i => joints[i].cross(joints[(i + 1) % 31]).atan2(joints[i].dot(joints[(i + 1) % 31])),
+  )
+  turns.sum().abs() > pi and passes_at(joints[0], joints[30]) > 0.5
+}
+
+test "each report agrees with the shoe that's drawn, and so does the count" {
+  tab = open_practice()
+  var ringers = 0
+  for _ in 0..14 {
+    tab.click("Throw")
+    wait(6s)
+    joints = drawn_shoe(tab)
+    if looks_like_ringer(joints) {
+      ringers += 1
+      expect tab.count(css(".report.ringer")) == 1 and tab.count(css(".gap")) == 0
+    } else {
+      gap = (List.filled_by(30, i => passes_at(joints[i], joints[i + 1])).min() else 0.0) - 0.8
+      shown = if gap < 0.05 { "touching" } else { "{gap.to_fixed(1)} in" }
+      expect tab.texts(css(".gap")) == ["From the stake: {shown}"]
+    }
+  }
+
+  expect 2 <= ringers <= 12
+  expect tab.texts(css(".count")) == ["{ringers} ringers from 14 throws"]
+}
+
+test "a throw isn't reported until it rests, and one that's hurried along still counts once" {
+  tab = open_practice()
+  tab.type("Line", "16")
+  tab.click("Throw")
+  wait(300ms)
+  expect tab.count(css(".flying")) == 1 and tab.count(css(".report")) == 0
+  tab.click("Throw")
+  wait(6s)
+  expect tab.count(css(".flying")) == 0 and tab.texts(css(".count")) == ["0 ringers from 2 throws"]
+}
+
+test "changing the pitch in mid-flight leaves nothing behind" {
+  tab = open_practice()
+  tab.click("Throw")
+  wait(300ms)
+  tab.click("The Twins")
+  wait(6s)
+  expect tab.count(css(".pit .stake")) == 2 and tab.count(css(".report")) == 0
+}

@@ -1,0 +1,15 @@
+// Which part of the page is showing.
+import ./forge/workshop
+
+pub table Room | title: Str {
+  forge        | "Forge"
+  practice     | "Practice"
+}
+
+pub var current = Room.forge
+
+pub fn enter(room: Room) {
+  // Once the anvil has gone, nothing would hear the pointer being let go.
+  workshop.cancel_pull()
+  @current = room
+}
