@@ -81,3 +81,5 @@ button.big { min-height: 2.75rem; font-size: 1.05rem; font-weight: 600; }
 
 .masthead [role="tablist"] { gap: 1.5rem; margin: 0; }
 .masthead [role="tab"] { gap: 0.45rem; font-size: 1rem; }
+
+.pair { display: grid; grid-template-columns: 1fr 1fr; gap: 0.5rem; }

@@ -2,6 +2,7 @@
 import ../rules/pitch { Pitch }
 import ../rules/scoring { Lie }
 import ../rules/throw { Aim, longest, most_turn, shortest, turn_step, widest_line }
+import ../rules/verdict { Fate }
 import ./aims { aim_on, set_aim }
 import ./scenery { Ground, StakeTop }
 import ./shoes { Resting, Thrown, TipLine }
@@ -21,6 +22,16 @@ pub fn lie_text(lie: Lie) -> Text {
     :away(0) => "Touching"
     :away(tenths) => "{tenths / 10}.{tenths % 10} in"
   }
+}
+
+table story_of(fate: Fate) -> Str {
+  :clean       => "It went on, and it stayed on."
+  :hooked      => "It tried to leave, and a hook caught the stake."
+  :spun        => "It swung round the stake, and held on."
+  :on_the_line => "It's round the stake, but the line between its tips doesn't clear."
+  :flew_free   => "It had the stake, and then let it go."
+  :glanced     => "It hit a stake, and bounced away."
+  :missed      => "It never touched a stake."
 }
 
 pub view AimSliders(pitch: Pitch) {
@@ -84,7 +95,7 @@ pub view Report(thrown: Thrown, pitch: Pitch, who: Str = "") {
     <div>
       if not who.is_empty() { <small>{who}</small> }
       <h3>{thrown.shot.fate.title}</h3>
-      <p>{thrown.shot.fate.story}</p>
+      <p>{story_of(thrown.shot.fate)}</p>
       if thrown.shot.lie != :ringer {
         <p class="gap">"From the stake: {lie_text(thrown.shot.lie).lower_ascii()}"</p>
       }

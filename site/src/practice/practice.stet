@@ -1,15 +1,17 @@
 // The yard where the shoe can be thrown at any pitch, with nothing at stake.
 import ../forge/workshop
 import ../parts/iron
-import ../pit/aims { aim_on }
+import ../pit/aims { aim_on, set_aim }
 import ../pit/controls { AimSliders, Report }
 import ../pit/pit { Pit }
 import ../pit/shoes { Thrown }
 import ../pit/scenery { Sign }
+import ../rules/coach
 import ../rules/pitch { Pitch }
 import ../rules/shoe { Shoe }
 import ../rules/throw { Throw, usual_shake }
 import ../rules/verdict
+import ./volley { Scatter, Summary, Volley }
 
 var pitch = Pitch.backyard
 
@@ -27,9 +29,14 @@ view Session(pitch: Pitch, shoe: Shoe) {
   var latest: Thrown? = none
   var throws = 0
   var ringers = 0
+  var last_volley: Volley? = none
+
+  // A volley only says something about the aim that it was thrown with.
+  live shown_volley = if @last_volley?.aim == some(aim_on(pitch)) { @last_volley } else { none }
 
   fn throw_one() {
     settle()
+    @last_volley = none
     release =
       Throw { aim: aim_on(pitch), luck: Random.below(throw.kinds_of_luck) }.release(usual_shake)
     @flying = Thrown {
@@ -38,6 +45,12 @@ view Session(pitch: Pitch, shoe: Shoe) {
       finish: :steel,
       shot: verdict.pitch_shoe(shoe, pitch, release),
     }
+  }
+
+  fn throw_volley() {
+    settle()
+    @latest = none
+    @last_volley = Volley(shoe, pitch, aim_on(pitch), Random.below(throw.kinds_of_luck))
   }
 
   fn settle() {
@@ -55,7 +68,9 @@ view Session(pitch: Pitch, shoe: Shoe) {
         resting={if @latest is some(thrown) and @flying is none { [thrown] } else { [] }}
         flying={@flying}
         on.rest={settle()}
-      ></Pit>
+      >
+        if @shown_volley is some(shown) { <Scatter volley={shown} shoe={shoe}/> }
+      </Pit>
     </section>
     <div class="side">
       <section class="panel">
@@ -63,9 +78,15 @@ view Session(pitch: Pitch, shoe: Shoe) {
         <p class="hint">{pitch.note}</p>
         <AimSliders pitch={pitch}/>
         <button class="primary big" on.click={throw_one()}>"Throw"</button>
+        <div class="pair">
+          <button on.click={throw_volley()}>"Throw {volley.size}"</button>
+          <button on.click={set_aim(pitch, coach.best_aim(shoe, pitch))}>"Ask the coach"</button>
+        </div>
       </section>
       <section class="panel" role="status">
-        if @latest is some(thrown) {
+        if @shown_volley is some(shown) {
+          <Summary volley={shown}/>
+        } else if @latest is some(thrown) {
           <Report thrown={thrown} pitch={pitch}/>
           <p class="hint count">
             "{@ringers.with_noun("ringer", "ringers")} from {@throws.with_noun("throw", "throws")}"

@@ -121,3 +121,30 @@ test "changing the pitch in mid-flight leaves nothing behind" {
   wait(6s)
   expect tab.count(css(".pit .stake")) == 2 and tab.count(css(".report")) == 0
 }
+
+// Reads the number that follows a label in the volley's key.
+fn counted(tab: BrowserTab, label: Str) -> Int {
+  tab.texts(css(".key li")).filter_map(line => (try line.strip_prefix("{label} ")).to_int()).sum()
+}
+
+test "a volley's headline, key and drawing agree, and go when the aim changes" {
+  tab = open_practice()
+  tab.click("Throw 100")
+  ringers = counted(tab, "Straight on") + counted(tab, "Hooked") + counted(tab, "Spun round")
+  expect tab.texts(css("h3")) == ["{ringers} ringers in 100"] and 20 < ringers < 70
+  expect tab.texts(css(".key b")).filter_map(number => number.to_int()).sum() == 100
+  expect tab.count(css(".scattered")) == 100 and tab.count(css(".scattered.ringer")) == ringers
+
+  tab.type("Line", "16")
+  expect tab.count(css(".scattered")) == 0 and tab.texts(css("h3")) == []
+}
+
+test "the coach mends a hopeless aim" {
+  tab = open_practice()
+  tab.type("Line", "16")
+  tab.click("Throw 100")
+  expect tab.count(css(".scattered.ringer")) == 0
+  tab.click("Ask the coach")
+  tab.click("Throw 100")
+  expect tab.count(css(".scattered.ringer")) > 40
+}

@@ -12,14 +12,14 @@ import ./shoe { Shoe }
 // The links at each end of the bar that count as its hook.
 const hook_links = 3
 
-pub table Fate | title: Str         | story: Str                                        | is_ringer: Bool {
-  clean        | "Ringer!"          | "It went straight on, and stayed."                | true
-  hooked       | "Hooked ringer!"   | "It tried to leave, and a hook caught the stake." | true
-  spun         | "Spinning ringer!" | "It swung right round the stake, and held on."    | true
-  on_the_line  | "Not quite"        | "It's round the stake, but the line between its tips doesn't clear." | false
-  flew_free    | "Flew free"        | "It had the stake, and then let it go."           | false
-  glanced      | "Clanged off"      | "It hit a stake without getting round one that counts." | false
-  missed       | "A miss"           | "It never touched a stake."                       | false
+pub table Fate | label: Str    | title: Str         | is_ringer: Bool {
+  clean        | "Straight on" | "Ringer!"          | true
+  hooked       | "Hooked"      | "Hooked ringer!"   | true
+  spun         | "Spun round"  | "Spinning ringer!" | true
+  on_the_line  | "On the line" | "Not quite"        | false
+  flew_free    | "Flew free"   | "Flew free"        | false
+  glanced      | "Clanged off" | "Clanged off"      | false
+  missed       | "Missed"      | "A miss"           | false
 }
 
 // A throw that has been played out and judged.

@@ -1,0 +1,76 @@
+// Looks for a good throw by knockout. Many aims get a few throws each, and the best go on to get
+// more. It goes a step at a time, so that a page can spread the work over its frames.
+import ./bar { link_count }
+import ./body { Body }
+import ./pitch { Pitch }
+import ./shoe { Shoe }
+import ./throw { Aim, Throw, turn_step, usual_shake }
+import ./verdict { Shot }
+
+data Round { entrants: Int, throws: Int }
+
+const rounds = [
+  Round { entrants: 84, throws: 3 },
+  Round { entrants: 16, throws: 10 },
+  Round { entrants: 4, throws: 25 },
+]
+
+data Entrant { aim: Aim, throws: Int = 0, ringers: Int = 0 }
+
+pub type Search { shoe: Shoe, pitch: Pitch, entrants: List<Entrant>, round: Int = 0, next: Int = 0 }
+
+pub fn Search.new(shoe: Shoe, pitch: Pitch) -> Search {
+  var entrants = List<Entrant>()
+  for line in [0, -2, 2, -4, 4, -6, 6] {
+    for lead in [25, 0, 50, -25] {
+      for distance in [470, 463, 477] {
+        entrants.push(Entrant { aim: Aim { distance, turn: open_turn(shoe) - lead, line } })
+      }
+    }
+  }
+
+  Search { shoe, pitch, entrants }
+}
+
+// The turn that lands this shoe open to the stake, whichever way it was bent on the anvil.
+fn open_turn(shoe: Shoe) -> Int {
+  joints = Body(shoe.joints).joints
+  outward = joints[0] + joints[link_count]
+  facing = outward.x.atan2(-outward.y).to_degrees()
+  450 - (facing / F64(turn_step)).round().to_int_clamped(-36, 36) * turn_step
+}
+
+// Gives one aim its throws. Returns the winner once there is one.
+pub fn Search.step(edit self) -> Aim? {
+  round = rounds.get(@round) else return @entrants[0].aim
+  entrant = @entrants[@next]
+  ringers = volley(@shoe, @pitch, entrant.aim, round.throws, first_luck: entrant.throws)
+    .count(shot => shot.lie == :ringer)
+  @entrants[@next] = Entrant {
+    aim: entrant.aim,
+    throws: entrant.throws + round.throws,
+    ringers: entrant.ringers + ringers,
+  }
+
+  @next += 1
+  if @next == round.entrants {
+    @entrants[..round.entrants].sort_by(other => -other.ringers)
+    (@round, @next) = (@round + 1, 0)
+  }
+
+  none
+}
+
+pub fn best_aim(shoe: Shoe, pitch: Pitch) -> Aim {
+  var search = Search(shoe, pitch)
+  loop {
+    if search.step() is some(aim) { return aim }
+  }
+}
+
+// Throws the same aim many times, each with the next luck.
+pub fn volley(shoe: Shoe, pitch: Pitch, aim: Aim, throws: Int, first_luck: Int) -> List<Shot> {
+  List.filled_by(throws, i => {
+    verdict.pitch_shoe(shoe, pitch, Throw { aim, luck: first_luck + i }.release(usual_shake))
+  })
+}
