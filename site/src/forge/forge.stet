@@ -4,6 +4,7 @@ import ../parts/iron { Thumbnail }
 import ../rules/patterns { Pattern }
 import ../rules/shoe { Flaw }
 import ./anvil { Anvil }
+import ./bench { Bench }
 import ./workshop
 
 table explain(flaw: Flaw) -> Str {
@@ -23,6 +24,7 @@ pub view Forge() {
       <Advice/>
       <Patterns/>
     </section>
+    <div class="side"><Bench/></div>
   </div>
 }
 

@@ -1,0 +1,136 @@
+// Tries the shoe on every pitch, each time that it changes.
+import ../pit/aims
+import ../pit/scenery { Sign }
+import ../pit/tally { FateBar, FateKey, ringers_among }
+import ../practice/practice
+import ../rooms
+import ../rules/bar { Bar }
+import ../rules/coach { Search }
+import ../rules/pitch { Pitch }
+import ../rules/shoe { Shoe }
+import ../rules/throw { Aim }
+import ../rules/verdict { Fate }
+import ./workshop
+
+// Every shoe gets the same luck, so a difference between two is down to their shapes. It isn't the
+// luck that the coach chose the aim by, which would flatter it.
+const first_luck = 1000
+const throws = 100
+
+// The work is cut up this finely so that it never holds up a pull on the bar.
+const search_steps_per_frame = 8
+const throws_per_frame = 50
+
+data Trial { key pitch: Pitch, aim: Aim, fates: List<Fate> }
+data Results { bar: Bar, trials: List<Trial> = [] }
+
+fn Results.is_complete(self) -> Bool { @trials.size == Pitch.all.size }
+
+fn Results.percent(self) -> Int {
+  ringers = @trials.sum(trial => ringers_among(trial.fates))
+  (F64(ringers) * 100.0 / F64(throws * Pitch.all.size)).round().to_int_clamped(0, 100)
+}
+
+var latest: Results? = none
+
+// The last shoe that was tried on every pitch, before this one.
+var previous: Results? = none
+
+live results = if @latest is some(found) and found.bar == workshop.shoe.bar {
+  copy found
+} else {
+  Results { bar: workshop.shoe.bar }
+}
+
+fn try_on(shoe: Shoe, pitch: Pitch) -> Trial {
+  var search = Search(shoe, pitch), found: Aim? = none
+  while found is none {
+    _ = await Window.next_frame()
+    for _ in 0..search_steps_per_frame { found = search.step() }
+  }
+
+  var trial = Trial { pitch, aim: found else panic("the search has ended"), fates: [] }
+  while trial.fates.size < throws {
+    _ = await Window.next_frame()
+    shots = coach.volley(shoe, pitch, trial.aim, throws_per_frame, first_luck + trial.fates.size)
+    trial.fates.append(shots.map(shot => shot.fate))
+  }
+
+  trial
+}
+
+fn watch(trial: Trial) {
+  aims.set_aim(trial.pitch, trial.aim)
+  rooms.enter(:practice)
+  practice.choose(trial.pitch)
+}
+
+pub view Bench() {
+  task try_everywhere {
+    run while workshop.pull is none
+    restart on workshop.shoe.bar
+
+    if @latest is some(last) and last.is_complete() and last.bar != workshop.shoe.bar {
+      @previous = last
+    }
+
+    var so_far = copy @results
+    @latest = so_far
+    for pitch in Pitch.all[so_far.trials.size..] {
+      so_far.trials.push(await try_on(copy workshop.shoe, pitch))
+      @latest = so_far
+    }
+  }
+
+  <section class="panel">
+    <header>
+      <div>
+        <h2>"How it pitches"</h2>
+        <p class="hint">"Ringers in {throws} throws on each pitch, at the coach's aim."</p>
+      </div>
+      <p class="overall">
+        if @results.is_complete() {
+          <b>"{@results.percent()}%"</b>
+          <Change
+            by={@previous.map(last => last.percent()).map(before => @results.percent() - before)}
+          />
+        } else {
+          <span class="spinner" role="img" aria-label="Trying the shoe"></span>
+        }
+      </p>
+    </header>
+    <div class="trials">
+      for i, pitch in Pitch.all key i {
+        <Row pitch={pitch} trial={@results.trials.get(i)} before={@previous?.trials.get(i)}/>
+      }
+    </div>
+    <FateKey/>
+    <p class="hint">"Choose a pitch to take that aim into practice."</p>
+  </section>
+}
+
+view Row(pitch: Pitch, trial: Trial?, before: Trial?) {
+  <button
+    class="plain trial"
+    disabled={trial is none}
+    on.click={if trial is some(done) { watch(done) }}
+  >
+    <Sign pitch={pitch}/>
+    <span class="name">{pitch.title}</span>
+    <span class="score">
+      if trial is some(done) {
+        <Change by={before.map(last => ringers_among(done.fates) - ringers_among(last.fates))}/>
+        <b>{ringers_among(done.fates)}</b>
+      }
+    </span>
+    <span class="bar"><FateBar fates={trial?.fates else []}/></span>
+  </button>
+}
+
+view Change(by: Int?) {
+  if by is some(change) and change != 0 {
+    <small class="change" class.worse={change < 0}>
+      "{if change < 0 { "−" } else { "+" }}{change.abs()}"
+    </small>
+  }
+}
