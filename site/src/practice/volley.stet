@@ -28,5 +28,5 @@ pub view Scatter(volley: Volley, shoe: Shoe) {
 pub view Summary(volley: Volley) {
   <h3>"{tally.ringers_among(volley.fates).with_noun("ringer", "ringers")} in {size}"</h3>
   <FateBar fates={volley.fates}/>
-  <FateKey fates={volley.fates}/>
+  <FateKey fates={copy volley.fates}/>
 }
