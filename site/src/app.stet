@@ -1,8 +1,10 @@
 import icons { Icon }
+import widgets/dialog
 import widgets/shortcuts
 import widgets/tabs
 import ./forge/forge { Forge }
 import ./forge/workshop
+import ./game/game { Match }
 import ./practice/practice { Practice }
 import ./rooms { Room }
 
@@ -44,9 +46,11 @@ view Page() {
         match rooms.current {
           :forge => <Forge/>
           :practice => <Practice/>
+          :game => <Match/>
         }
       </tabs.Panel>
     </main>
+    <dialog.ConfirmDialog/>
   </div>
 }
 
@@ -54,5 +58,6 @@ view RoomIcon(room: Room) {
   match room {
     :forge => <Icon name={icons.anvil}/>
     :practice => <Icon name={icons.target}/>
+    :game => <Icon name={icons.trophy}/>
   }
 }

@@ -4,6 +4,7 @@ import ./forge/workshop
 pub table Room | title: Str {
   forge        | "Forge"
   practice     | "Practice"
+  game         | "Match"
 }
 
 pub var current = Room.forge

@@ -2,7 +2,7 @@
 .slider input { width: 100%; min-height: 1.75rem; }
 .slider b { text-align: end; font-variant-numeric: tabular-nums; white-space: nowrap; }
 
-.report { display: grid; grid-template-columns: 7rem minmax(0, 1fr); gap: 0.9rem; align-items: center; }
+.report { display: grid; grid-template-columns: 6.5rem minmax(0, 1fr); gap: 0.9rem; align-items: center; }
 .report svg { width: 100%; border-radius: 10px; background: #35210f; }
 .report h3 { font-size: 1.2rem; }
 .report.ringer h3 { color: var(--good); }

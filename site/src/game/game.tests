@@ -1,0 +1,170 @@
+import test_tabs { BrowserTab, becomes_true, css, open_tab, wait }
+
+with test_tabs
+
+const next_move = "#next-move"
+
+const pitches: List<Text> = [
+  "Backyard", "Blue Clay", "The Twins", "Fence Post", "Hardpan Hill", "Gatekeeper",
+]
+
+fn open_match() -> BrowserTab {
+  tab = open_tab("/")
+  tab.set_frame_rate(4)
+  tab.click("Match")
+  tab
+}
+
+fn start_match(rival: Str) -> BrowserTab {
+  tab = open_match()
+  tab.click("Play {rival}")
+  tab
+}
+
+// Throws, and waits for both that shoe and the rival's to rest.
+fn exchange(tab: BrowserTab) {
+  tab.click(css(next_move))
+  expect becomes_true(20s, () => tab.count(css(".flying")) == 0)
+}
+
+fn column(tab: BrowserTab, number: Int) -> List<Text> {
+  tab.texts(css("tbody td:nth-child({number})"))
+}
+
+fn totals(tab: BrowserTab) -> List<Text> { tab.texts(css(".pitcher b")) }
+
+// Reads a cell such as "Ringer, 2.5 in" as its ringers, and the other shoes' distances.
+fn read_shoes(cell: Str) -> (Int, List<F64>) {
+  shoes = cell.split_text(", ").list()
+  gaps = shoes.filter_map(shoe => if shoe == "Touching" {
+    some(0.0)
+  } else {
+    (try shoe.strip_suffix(" in")).to_float()
+  })
+
+  expect shoes.size == 2 and gaps.size == shoes.count(shoe => shoe != "Ringer")
+  (2 - gaps.size, gaps)
+}
+
+// Scores one side from the words on the card, as a reader would.
+fn score_by_hand(own: Str, other: Str) -> Int {
+  ((ringers, gaps), (other_ringers, other_gaps)) = (read_shoes(own), read_shoes(other))
+  if ringers < other_ringers { return 0 }
+  3 * (ringers - other_ringers)
+    + gaps.count(gap => gap <= 6.0 and other_gaps.all(theirs => gap < theirs))
+}
+
+fn play_to_the_end(tab: BrowserTab) {
+  while tab.texts(css(next_move)) != ["Shake hands"] { exchange(tab) }
+}
+
+test "a whole match adds up, and beating a rival is remembered" {
+  set_time_limit(120s)
+  tab = open_tab("/")
+  tab.click("Half moon")
+  tab.set_frame_rate(4)
+  tab.click("Practice")
+  for pitch in pitches {
+    tab.click(pitch)
+    tab.click("Ask the coach")
+  }
+
+  tab.click("Match")
+  tab.click("Play Cousin Pip")
+  play_to_the_end(tab)
+
+  expect column(tab, 1) == pitches
+  (yours, theirs) = (column(tab, 2), column(tab, 3))
+  points =
+    List.filled_by(6, i => (score_by_hand(yours[i], theirs[i]), score_by_hand(theirs[i], yours[i])))
+  expect column(tab, 4) == points.map(((own, other)) => "{own} – {other}")
+
+  (own, other) = (points.sum(pair => pair.0), points.sum(pair => pair.1))
+  expect totals(tab) == ["{own}", "{other}"]
+  expect tab.texts(css(".banner h2")) == ["You win, {own} to {other}"]
+
+  tab.click("Shake hands")
+  expect tab.texts(css(".rival:has(.badge) h2")) == ["Cousin Pip"]
+}
+
+test "losing earns no trophy" {
+  set_time_limit(120s)
+  tab = start_match("The Smith")
+  for _ in 0..6 {
+    tab.type("Line", "-16")
+    for _ in 0..2 { exchange(tab) }
+    if tab.count(css(".banner")) == 0 { tab.click(css(next_move)) }
+  }
+
+  expect tab.texts(css(".banner h2")) == ["The Smith wins, {totals(tab)[1]} to {totals(tab)[0]}"]
+  tab.click("Shake hands")
+  expect tab.count(css(".rival")) == 3 and tab.count(css(".badge")) == 0
+}
+
+test "a match keeps its shoe, whatever happens at the forge" {
+  tab = start_match("Marge")
+  entered = tab.attribute(css(".chalk .outline"), "points")
+  tab.click("Forge")
+  expect tab.attribute(css(".anvil .edge"), "points") == entered
+  tab.click("Crab")
+  tab.reload()
+  tab.click("Match")
+  expect tab.is_visible(
+    "The shoe on your anvil has changed. This match keeps the one that it began with."
+  )
+
+  exchange(tab)
+  expect tab.attribute(css(".pit .resting .steel .edge"), "points") == entered
+  expect tab.attribute(css(".pit .resting .red .edge"), "points") != entered
+}
+
+test "a shoe in the air isn't on the card, can't be thrown twice, and isn't taken back by a reload" {
+  tab = start_match("Marge")
+  tab.click("Throw your first shoe")
+  wait(500ms)
+  tab.press("enter")
+  expect tab.texts(css(next_move)) == ["In the air…"] and column(tab, 2)[0] == ""
+
+  tab.reload()
+  tab.click("Match")
+  expect tab.count(css(".pit .resting")) == 2 and tab.is_visible("Throw your second shoe")
+}
+
+test "a double click on to the next pitch doesn't throw there" {
+  tab = start_match("Marge")
+  for _ in 0..2 { exchange(tab) }
+  expect tab.texts(css(".report small")) == ["You", "Marge"]
+  expect tab.count(css(".pit .resting")) == 4 and tab.count(css(".call")) == 1
+  tab.double_click("On to Blue Clay")
+  expect tab.count(css(".pit .resting")) == 0 and tab.is_visible("Throw your first shoe")
+}
+
+test "leaving the room in mid-flight only holds the throw up" {
+  tab = start_match("Marge")
+  tab.click("Throw your first shoe")
+  tab.click("Practice")
+  wait(10s)
+  tab.click("Match")
+  expect becomes_true(20s, () => tab.is_visible("Throw your second shoe"))
+}
+
+test "two tabs play one match" {
+  first = start_match("Marge")
+  second = open_match()
+  first.click(css(next_move))
+  exchange(second)
+  expect becomes_true(20s, () => first.is_visible("On to Blue Clay"))
+  expect column(first, 2) == column(second, 2) and totals(first) == totals(second)
+}
+
+test "conceding asks first" {
+  tab = start_match("Marge")
+  tab.click("Throw your first shoe")
+  tab.click("Concede the match")
+  tab.press("escape")
+  expect totals(tab) == ["0", "0"]
+  tab.click("Concede the match")
+  tab.click("Concede")
+  tab.click("Play The Smith")
+  expect tab.count(css(".flying")) == 0 and tab.is_visible("Throw your first shoe")
+}

@@ -1,0 +1,47 @@
+// Where a rival is chosen.
+import icons { Icon }
+import ../forge/workshop
+import ../parts/iron { Thumbnail }
+import ../pit/scenery { Sign }
+import ../rooms
+import ../rules/pitch { Pitch }
+import ../rules/rival { Rival }
+import ./season
+
+pub view Lobby() {
+  <div class="lobby">
+    <section class="panel entry">
+      <Thumbnail joints={workshop.shoe.joints}/>
+      <div class="terms">
+        <h2>"One shoe, six pitches"</h2>
+        <p class="hint">
+          "This shoe has to serve for the whole match. You each throw twice on every pitch, and you start with the aim that you last used there. "
+          <button class="link" on.click={rooms.enter(:forge)}>"Back to the forge"</button>
+        </p>
+        <ol class="route">
+          for pitch in Pitch.all { <li><Sign pitch={pitch}/>{pitch.title}</li> }
+        </ol>
+      </div>
+    </section>
+    <div class="rivals">
+      for rival in Rival.all { <RivalCard rival={rival}/> }
+    </div>
+  </div>
+}
+
+fn start(rival: Rival) {
+  season.start(workshop.shoe, rival)
+  Window.focus("next-move")
+}
+
+view RivalCard(rival: Rival) {
+  <section class="panel rival">
+    if season.beaten.has(rival) {
+      <span class="badge success"><Icon name={icons.trophy}/>"Beaten"</span>
+    }
+    <Thumbnail joints={rival.bar().joints()} finish={:red}/>
+    <h2>{rival.title}</h2>
+    <p class="hint">{rival.note}</p>
+    <button class="primary big" on.click={start(rival)}>"Play {rival.title}"</button>
+  </section>
+}

@@ -1,0 +1,113 @@
+// The match that's being played, and the rivals who have been beaten. A match is saved as its
+// throws, and everything else is worked out by playing those again.
+import json { Json }
+import storage
+import ../parts/iron { Finish }
+import ../pit/aims { aim_on }
+import ../pit/shoes { Thrown }
+import ../rules/bar { Bar }
+import ../rules/card { Card, pitch_of, shoes_per_inning, side_of }
+import ../rules/contest { Contest, Entry }
+import ../rules/rival { Rival }
+import ../rules/shoe { Shoe }
+import ../rules/throw { Aim, Throw }
+
+// A throw is saved with the rival's reply before either is shown, so a reload can't take it back.
+data Exchange { own: Throw, reply: Throw }
+data Record { bar: Bar, rival: Rival, exchanges: List<Exchange> = [] }
+data Saved { record: Record? = none, beaten: List<Rival> = [] }
+Exchange is Json
+Record is Json
+Saved is Json
+
+pub data Game { rival: Rival, contest: Contest }
+
+live saved = storage.slot("season", Saved {}, on.outside_change: catch_up())
+
+// How many of the latest throws have yet to be seen coming to rest.
+var unseen = 0
+
+// The last inning that the player chose to walk on to.
+var reached_inning = 0
+
+pub live game: Game? = if @saved.value.record is some(record) { replay(record) } else { none }
+pub live beaten = @saved.value.beaten
+
+live seen = max(0, (@game?.contest.shots.size else 0) - @unseen)
+
+// The card never gives away a shoe that's still in the air.
+pub live card = @game?.contest.card_after(@seen) else Card { lies: [] }
+
+// A finished inning stays on show until the player walks on.
+pub live is_reviewing = @card.is_between_innings() and @card.innings().size > @reached_inning
+pub live inning = @card.innings().size - (if @is_reviewing { 1 } else { 0 })
+pub live pitch = pitch_of(@inning)
+pub live may_throw = @game is not none and @unseen == 0 and not @is_reviewing
+
+pub live resting: List<Thrown> = shoes_between(@inning * shoes_per_inning, @seen)
+pub live latest_exchange: List<Thrown> = @resting[if @resting.size > 2 { 2 } else { 0 }..]
+pub live flying: Thrown? = if @unseen > 0 { shoes_between(@seen, @seen + 1).first() } else { none }
+
+fn replay(record: Record) -> Game? {
+  shoe = Shoe.forge(record.bar) catch _ { return none }
+  rival_shoe = Shoe.forge(record.rival.bar()) catch _ { return none }
+  var contest = Contest(Entry { shoe, rival_shoe, rival_shake: record.rival.shake })
+  for exchange in record.exchanges {
+    contest.pitch(exchange.own)
+    contest.pitch(exchange.reply)
+  }
+
+  Game { rival: record.rival, contest }
+}
+
+fn shoes_between(first: Int, end: Int) -> List<Thrown> {
+  contest = @game?.contest else return []
+  List.filled_by(end - first, i => {
+    (side, shot) = (side_of(first + i), contest.shots[first + i])
+    finish: Finish = if side == :player { :steel } else { :red }
+    Thrown { number: first + i, shoe: contest.entry.shoe_of(side), finish, shot }
+  })
+}
+
+pub fn start(shoe: Shoe, rival: Rival) {
+  record = Record { bar: shoe.bar, rival }
+  @saved.change(it => if it.record is none { it.record = record })
+  catch_up()
+}
+
+fn with_luck(aim: Aim) -> Throw { Throw { aim, luck: Random.below(throw.kinds_of_luck) } }
+
+pub fn throw_shoe() {
+  if not @may_throw { return }
+  contest = @game?.contest else return
+  exchange = Exchange { own: with_luck(aim_on(@pitch)), reply: with_luck(contest.rival_aim()) }
+
+  // If another tab has played on meanwhile, this throw was aimed for a turn that has gone.
+  expected = copy @saved.value.record
+  was_saved = @saved.change(it => {
+    if it.record != expected { return false }
+    if edit it.record is some(record) { record.exchanges.push(exchange) }
+    true
+  })
+
+  if was_saved { @unseen = 2 }
+}
+
+pub fn see_shoe_rest() { @unseen = max(0, @unseen - 1) }
+
+pub fn walk_on() {
+  if @is_reviewing and @card.winner() is none { @reached_inning = @card.innings().size }
+}
+
+// Ends the match, whether it's finished or given up.
+pub fn leave() {
+  loser: Rival? = if @card.winner() == some(:player) { @game?.rival } else { none }
+  @saved.change(it => {
+    it.record = none
+    if loser is some(rival) and not it.beaten.has(rival) { it.beaten.push(rival) }
+  })
+
+  catch_up()
+}
+
+fn catch_up() { (@unseen, @reached_inning) = (0, 0) }
