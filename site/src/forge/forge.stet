@@ -1,10 +1,12 @@
 // The room where the shoe is made.
 import icons { Icon }
 import ../parts/iron { Thumbnail }
+import ../rooms
 import ../rules/patterns { Pattern }
 import ../rules/shoe { Flaw }
 import ./anvil { Anvil }
 import ./bench { Bench }
+import ./sharing { Delivery, ShareButton }
 import ./workshop
 
 table explain(flaw: Flaw) -> Str {
@@ -24,7 +26,14 @@ pub view Forge() {
       <Advice/>
       <Patterns/>
     </section>
-    <div class="side"><Bench/></div>
+    <div class="side">
+      <Delivery/>
+      <Bench/>
+      <div class="pair">
+        <ShareButton/>
+        <button class="primary" on.click={rooms.enter(:game)}>"Play a match"</button>
+      </div>
+    </div>
   </div>
 }
 

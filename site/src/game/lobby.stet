@@ -1,9 +1,11 @@
 // Where a rival is chosen.
 import icons { Icon }
+import ../forge/sharing
 import ../forge/workshop
 import ../parts/iron { Thumbnail }
 import ../pit/scenery { Sign }
 import ../rooms
+import ../rules/bar { Bar }
 import ../rules/pitch { Pitch }
 import ../rules/rival { Rival }
 import ./season
@@ -24,24 +26,29 @@ pub view Lobby() {
       </div>
     </section>
     <div class="rivals">
-      for rival in Rival.all { <RivalCard rival={rival}/> }
+      for rival in Rival.all {
+        bar = (rival.bar() else sharing.friends_shoe?.bar) else continue
+        <RivalCard rival={rival} bar={bar}/>
+      }
     </div>
   </div>
 }
 
-fn start(rival: Rival) {
-  season.start(workshop.shoe, rival)
+fn start(rival: Rival, bar: Bar) {
+  season.start(workshop.shoe, rival, bar)
   Window.focus("next-move")
 }
 
-view RivalCard(rival: Rival) {
+view RivalCard(rival: Rival, bar: Bar) {
   <section class="panel rival">
     if season.beaten.has(rival) {
       <span class="badge success"><Icon name={icons.trophy}/>"Beaten"</span>
     }
-    <Thumbnail joints={rival.bar().joints()} finish={:red}/>
+    <Thumbnail joints={bar.joints()} finish={:red}/>
     <h2>{rival.title}</h2>
     <p class="hint">{rival.note}</p>
-    <button class="primary big" on.click={start(rival)}>"Play {rival.title}"</button>
+    <button class="primary big" on.click={start(rival, bar)}>
+      if rival == :friend { "Play your friend" } else { "Play {rival.title}" }
+    </button>
   </section>
 }

@@ -14,7 +14,7 @@ import ../rules/throw { Aim, Throw }
 
 // A throw is saved with the rival's reply before either is shown, so a reload can't take it back.
 data Exchange { own: Throw, reply: Throw }
-data Record { bar: Bar, rival: Rival, exchanges: List<Exchange> = [] }
+data Record { bar: Bar, rival: Rival, rival_bar: Bar, exchanges: List<Exchange> = [] }
 data Saved { record: Record? = none, beaten: List<Rival> = [] }
 Exchange is Json
 Record is Json
@@ -50,7 +50,7 @@ pub live flying: Thrown? = if @unseen > 0 { shoes_between(@seen, @seen + 1).firs
 
 fn replay(record: Record) -> Game? {
   shoe = Shoe.forge(record.bar) catch _ { return none }
-  rival_shoe = Shoe.forge(record.rival.bar()) catch _ { return none }
+  rival_shoe = Shoe.forge(record.rival_bar) catch _ { return none }
   var contest = Contest(Entry { shoe, rival_shoe, rival_shake: record.rival.shake })
   for exchange in record.exchanges {
     contest.pitch(exchange.own)
@@ -69,8 +69,8 @@ fn shoes_between(first: Int, end: Int) -> List<Thrown> {
   })
 }
 
-pub fn start(shoe: Shoe, rival: Rival) {
-  record = Record { bar: shoe.bar, rival }
+pub fn start(shoe: Shoe, rival: Rival, rival_bar: Bar) {
+  record = Record { bar: shoe.bar, rival, rival_bar }
   @saved.change(it => if it.record is none { it.record = record })
   catch_up()
 }
@@ -104,7 +104,11 @@ pub fn leave() {
   loser: Rival? = if @card.winner() == some(:player) { @game?.rival } else { none }
   @saved.change(it => {
     it.record = none
-    if loser is some(rival) and not it.beaten.has(rival) { it.beaten.push(rival) }
+
+    // There's no trophy for a friend, since each link may hold a different shoe.
+    if loser is some(rival) and rival != :friend and not it.beaten.has(rival) {
+      it.beaten.push(rival)
+    }
   })
 
   catch_up()

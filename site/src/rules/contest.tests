@@ -6,7 +6,9 @@ fn lyre_against_moon() -> Contest {
   Contest(Entry { shoe: Pattern.lyre.shoe(), rival_shoe: Pattern.moon.shoe(), rival_shake: 0.5 })
 }
 
-test "every rival's shoe is legal" { expect shoe.flaw_of(each(Rival.all).bar()) is none }
+test "every rival's shoe is legal" {
+  expect shoe.flaw_of(each(Rival.all.filter_map(rival => rival.bar()))) is none
+}
 
 test "each side throws its own shoe with its own hand, on each pitch in turn" {
   var contest = lyre_against_moon()

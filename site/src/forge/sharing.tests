@@ -1,0 +1,34 @@
+import test_tabs { css, open_tab }
+
+with test_tabs
+
+test "a link carries the shoe to a friend, who can copy it or play against it" {
+  sender = open_tab("/")
+  sender.click("Crook")
+  crook = sender.attribute(css(".anvil .edge"), "points")
+  sender.click("Challenge a friend")
+  (_, query) = (sender.copied() else "").cut('?')
+
+  friend = open_tab("/?{query else ""}", browser: "friend")
+  expect friend.texts(css(".opening")) == ["3.5 in"]
+  friend.click("Play against it")
+  friend.click("Play your friend")
+  expect friend.attribute(css(".pitcher.rival .edge"), "points") == crook
+
+  friend.click("Forge")
+  friend.click("Put it on the anvil")
+  expect friend.attribute(css(".anvil .edge"), "points") == crook
+
+  // The match has its own copy of the shoe, so it goes on without the link.
+  friend.visit("/")
+  friend.click("Match")
+  expect friend.attribute(css(".pitcher.rival .edge"), "points") == crook
+}
+
+test "a link to a crossed or damaged shoe is refused" {
+  crossed = "323c3c3c3c3c323228282828282828".repeat(2)
+  tab = open_tab("/?shoe={each(crossed, "horse")}")
+  expect tab.has_text(css(".alert"), "The shoe in that link was refused.")
+  tab.click("Match")
+  expect tab.count(css(".rival")) == 3
+}

@@ -1,0 +1,15 @@
+// Writes a bar as text that fits in a link.
+import codec
+import ./bar { Bar, Bend, link_count, links_per_arm, sharpest_bend }
+
+pub fn write(bar: Bar) -> Text {
+  codec.hex((bar.left + bar.right).map(bend => u8(bend + sharpest_bend)))
+}
+
+// The bar that comes back still has to be inspected, like any other.
+pub fn read(stamp: Str) -> Bar? {
+  bytes = try codec.from_hex(stamp)
+  bends = bytes.filter_map(byte => Bend.of(Int(byte) - sharpest_bend))
+  if bytes.size != link_count or bends.size != link_count { return none }
+  Bar { left: bends[..links_per_arm], right: bends[links_per_arm..] }
+}
