@@ -83,3 +83,12 @@ button.big { min-height: 2.75rem; font-size: 1.05rem; font-weight: 600; }
 .masthead [role="tab"] { gap: 0.45rem; font-size: 1rem; }
 
 .pair { display: grid; grid-template-columns: 1fr 1fr; gap: 0.5rem; }
+.extras { display: flex; gap: 0.25rem; margin-inline-start: auto; }
+.extras [aria-pressed="true"] { background: none; }
+
+@media (max-width: 40rem) {
+  .masthead { column-gap: 0.5rem; }
+  .masthead h1 { font-size: 1.3rem; }
+  .masthead [role="tablist"] { order: 1; width: 100%; gap: 0; }
+  .masthead [role="tab"] { flex: 1; justify-content: center; }
+}

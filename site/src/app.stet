@@ -6,8 +6,10 @@ import widgets/toasts
 import ./forge/forge { Forge }
 import ./forge/workshop
 import ./game/game { Match }
+import ./pit/sound { SoundButton }
 import ./practice/practice { Practice }
 import ./rooms { Room }
+import ./rulebook { Rulebook }
 
 type Command = undo | redo | let_go
 
@@ -29,6 +31,8 @@ fn hear_key(event: KeyEvent) {
 }
 
 view Page() {
+  var is_reading_rules = false
+
   <div class="page dark" on.keydown={hear_key(event)}>
     <header class="masthead">
       <h1><img src="/icon.svg" alt="" width="30" height="30"/>"Forge and Pitch"</h1>
@@ -41,6 +45,10 @@ view Page() {
       >
         view label(room) { <RoomIcon room={room}/> {room.title} }
       </tabs.Tabs>
+      <div class="extras">
+        <button class="ghost" on.click={@is_reading_rules = true}>"Rules"</button>
+        <SoundButton/>
+      </div>
     </header>
     <main>
       <tabs.Panel id="rooms">
@@ -51,6 +59,7 @@ view Page() {
         }
       </tabs.Panel>
     </main>
+    if @is_reading_rules { <Rulebook on.close={@is_reading_rules = false}/> }
     <dialog.ConfirmDialog/>
     <toasts.ToastList/>
   </div>

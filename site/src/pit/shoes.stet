@@ -6,6 +6,7 @@ import ../rules/flight { Clank, Flight, step_seconds }
 import ../rules/geometry { Vector }
 import ../rules/shoe { Shoe }
 import ../rules/verdict { Shot }
+import ./sound
 
 // A real throw is over in a blink, so it's shown at about a third of its speed.
 const steps_per_ms = 0.36 / 1000.0 / step_seconds
@@ -79,7 +80,9 @@ pub view Flying(thrown: Thrown, on.rest) {
       // A hidden tab gets no frames, so a long gap counts as a short one.
       elapsed += min(now - last_frame, 250.0)
       last_frame = now
-      @step = (elapsed * steps_per_ms).to_int_clamped(0, @flight.poses.size - 1)
+      reached = (elapsed * steps_per_ms).to_int_clamped(0, @flight.poses.size - 1)
+      sound.play_between(@flight, @step, reached)
+      @step = reached
     }
 
     await sleep(pause_at_rest)

@@ -1,0 +1,58 @@
+import test_tabs { css, open_tab, wait }
+
+with test_tabs
+
+test "the rulebook's pictures show a ringer, and both ways of falling short" {
+  tab = open_tab("/")
+  tab.click("Rules")
+  expect tab.texts(css("figcaption")) == ["A ringer", "The line touches", "Not surrounded"]
+  tab.click("Close")
+  expect tab.count(css("dialog")) == 0
+}
+
+test "the sound stays off once it's turned off" {
+  tab = open_tab("/")
+  expect tab.attribute("Sound", "aria-pressed") == "true"
+  tab.click("Sound")
+  tab.reload()
+  expect tab.attribute("Sound", "aria-pressed") == "false"
+}
+
+test "the forge's shortcuts do nothing in another room" {
+  tab = open_tab("/")
+  tab.click("Crook")
+  tab.click("Practice")
+  tab.press("ctrl+z")
+  tab.click("Forge")
+  expect tab.texts(css(".opening")) == ["4.6 in"]
+}
+
+test "every room fits a phone" {
+  tab = open_tab("/")
+  tab.resize(360, 740)
+  for step in ["Forge", "Practice", "Match", "Play Marge"] {
+    tab.click(step)
+    expect not tab.overflows_horizontally(css("html"))
+  }
+}
+
+test "a finger bends the bar, a second one is ignored, and a touch that's canceled changes nothing" {
+  tab = open_tab("/")
+  tab.finger_down(css(".anvil"), 2.03, -7.25)
+  tab.finger_down(css(".anvil"), -2.03, -7.25, finger: 2)
+  tab.finger_move(css(".anvil"), 1.3, -6.65)
+  tab.finger_move(css(".anvil"), -3.0, -7.0, finger: 2)
+  tab.finger_up(finger: 2)
+  expect tab.texts(css(".opening")) == ["2.0 in"] and tab.is_disabled("Undo")
+  tab.cancel_touch()
+  expect tab.texts(css(".opening")) == ["3.5 in"] and tab.is_disabled("Undo")
+}
+
+test "nothing that's pressed at random breaks the page" {
+  set_time_limit(120s)
+  tab = open_tab("/")
+  tab.set_frame_rate(4)
+  tab.click(each("Forge", "Practice", "Match"))
+  tab.run_random_steps(60)
+  wait(1s)
+}
