@@ -36,6 +36,19 @@ test "every room fits a phone" {
   }
 }
 
+test "on a phone, a played inning's reports and points are all in view" {
+  tab = open_tab("/")
+  tab.resize(360, 740)
+  tab.set_frame_rate(4)
+  for step in ["Match", "Play Cousin Pip", "Throw your first shoe", "Throw your second shoe"] {
+    tab.click(step)
+    wait(12s)
+  }
+
+  expect not tab.bounding_box(css(".reports")).overlaps(tab.bounding_box(css(".turn")))
+  expect not tab.overflows_horizontally(css(".scorecard"))
+}
+
 test "a finger bends the bar, a second one is ignored, and a touch that's canceled changes nothing" {
   tab = open_tab("/")
   tab.finger_down(css(".anvil"), 2.03, -7.25)

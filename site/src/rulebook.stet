@@ -25,7 +25,7 @@ pub view Rulebook(on.close) {
         "The shoe has to come to rest around the stake, with a line between its tips clear of it."
       </p>
       <div class="examples">
-        for depth in [3000, 6000, 7400] { <Example stake={Point { x: 0, y: -depth }}/> }
+        for depth in [3000, 6250, 7400] { <Example stake={Point { x: 0, y: -depth }}/> }
       </div>
       <p>
         <b>"An inning. "</b>

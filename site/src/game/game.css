@@ -8,7 +8,9 @@ h2 small { color: var(--muted-foreground); font: 0.875rem var(--font-sans); }
 /* The call takes as much room as the sliders, so that the button stays under the pointer. */
 .turn { display: grid; gap: 0.4rem; align-content: center; min-height: 9.25rem; }
 .call { font: 1.35rem/1.3 var(--font-heading); text-align: center; text-wrap: balance; }
-.reports:not(:has(*)) { position: absolute; padding: 0; border: 0; }
+
+/* An empty list of reports stays on the page, so that a screen reader hears the first one. */
+.reports.idle { position: absolute; padding: 0; border: 0; }
 button[aria-disabled="true"] { opacity: 0.55; cursor: default; }
 
 .scoreboard { grid-template-columns: 1fr 1fr; gap: 1rem; padding-block: 0.6rem; --thumbnail: 3.2rem; }

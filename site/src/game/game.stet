@@ -33,7 +33,7 @@ view Court(game: Game) {
     <div class="side">
       <Scoreboard game={game}/>
       <Turn game={game}/>
-      <div class="panel reports" role="status">
+      <div class="panel reports" class.idle={season.resting.is_empty()} role="status">
         for thrown in season.latest_exchange {
           <Report thrown={thrown} pitch={season.pitch} who={name_of(side_of(thrown.number), game)}/>
         }

@@ -157,6 +157,22 @@ test "two tabs play one match" {
   expect column(first, 2) == column(second, 2) and totals(first) == totals(second)
 }
 
+test "a saved match with a crossed shoe is set aside, and doesn't block a new one" {
+  tab = start_match("Marge")
+  saved = tab.stored(:local, "season") else ""
+  farrier = "[4,10,13,15,15,13,10,8,5,4,3,2,2,1,0]"
+  tab.store(:local, "season", saved.replace(farrier, "[10,20,20,20,20,20,10,10,0,0,0,0,0,0,0]"))
+  tab.click("Play The Smith")
+  expect tab.is_visible("Throw your first shoe")
+}
+
+test "a match goes on when storage is full" {
+  tab = start_match("Marge")
+  tab.set_storage_full(true)
+  for _ in 0..2 { exchange(tab) }
+  expect tab.is_visible("On to Blue Clay")
+}
+
 test "conceding asks first" {
   tab = start_match("Marge")
   tab.click("Throw your first shoe")

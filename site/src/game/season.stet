@@ -70,8 +70,11 @@ fn shoes_between(first: Int, end: Int) -> List<Thrown> {
 }
 
 pub fn start(shoe: Shoe, rival: Rival, rival_bar: Bar) {
-  record = Record { bar: shoe.bar, rival, rival_bar }
-  @saved.change(it => if it.record is none { it.record = record })
+  if @game is not none { return }
+
+  // This replaces a record that can't be played, but not a match that another tab has just begun.
+  (record, expected) = (Record { bar: shoe.bar, rival, rival_bar }, copy @saved.value.record)
+  @saved.change(it => if it.record == expected { it.record = record })
   catch_up()
 }
 

@@ -30,8 +30,8 @@ table story_of(fate: Fate) -> Str {
   :spun        => "It swung round the stake, and held on."
   :on_the_line => "It's round the stake, but the line between its tips doesn't clear."
   :flew_free   => "It had the stake, and then let it go."
-  :glanced     => "It hit a stake, and bounced away."
-  :missed      => "It never touched a stake."
+  :glanced     => "It struck a stake, but didn't get round one that counts."
+  :missed      => "It never struck a stake."
 }
 
 pub view AimSliders(pitch: Pitch) {

@@ -35,9 +35,11 @@ pub view Pit(
   children: view(),
 ) {
   var drag: Drag? = none
+  var pointer = 0
 
   fn press(event: PointerEvent) {
     if aimed is none or event.button != 0 { return }
+    @pointer = event.id
     (place, target) = (place_of(event), aim_on(pitch).target())
     @drag = if (target.to_pit(knob_arm) - place).length() < knob_reach {
       :turning
@@ -51,7 +53,7 @@ pub view Pit(
   }
 
   fn follow(event: PointerEvent) {
-    if aimed is none { return }
+    if aimed is none or event.id != @pointer { return }
     match @drag else return {
       :moving(offset) => set_aim(pitch, aim_on(pitch).moved_to(place_of(event) + offset))
       :turning => set_aim(pitch, aim_on(pitch).turned_toward(place_of(event)))
