@@ -13,7 +13,7 @@ path, line { fill: none; stroke-linecap: round; stroke-linejoin: round; }
 
 .board-shadow { stroke: #00000030; stroke-width: 1; }
 .board { fill: #5b3d24; stroke: #35210f; stroke-width: 0.15; }
-.board.back { fill: #69472a; }
+.board.end { fill: #69472a; }
 .bolt { fill: #251a10; }
 .feet { fill: #f1dcbc; font-size: 1.1px; text-anchor: middle; text-rendering: geometricPrecision; }
 

@@ -1,7 +1,7 @@
 // The parts of a pitch that never move, drawn in inches.
 import random
 import ../rules/geometry { Vector }
-import ../rules/pitch { Pitch, Stake, back_board, side_board }
+import ../rules/pitch { Pitch, Stake, back_board, front_board, side_board }
 import ../rules/scoring { counting_distance }
 import ../rules/throw { stake_distance }
 
@@ -27,7 +27,7 @@ const scuffs = scatter(3, 90, 5.0)
 
 pub view Ground(pitch: Pitch) {
   <g class="ground {pitch.ground.name}">
-    <rect class="soil" x="-100" y="-20" width="124" height="40"/>
+    <rect class="soil" x={near_edge} y="-20" width="64" height="40"/>
     <path class="scuffs" d={scuffs}/>
     <path class="grains" d={dark_grains}/>
     <path class="grains pale" d={light_grains}/>
@@ -58,10 +58,14 @@ view Slope() {
 }
 
 view Boards() {
-  <path class="board-shadow" d="M{near_edge} {-side_board}H{back_board}V{side_board}H{near_edge}"/>
+  <path
+    class="board-shadow"
+    d="M{front_board} {-side_board}H{back_board}V{side_board}H{front_board}z"
+  />
   <rect class="board" x={near_edge} y={-side_board - 3.0} width="64" height="3"/>
   <rect class="board" x={near_edge} y={side_board} width="64" height="3"/>
-  <rect class="board back" x={back_board} y="-20" width="4" height="40"/>
+  <rect class="board end" x={front_board - 4.0} y="-20" width="4" height="40"/>
+  <rect class="board end" x={back_board} y="-20" width="4" height="40"/>
   for i, y in [-17.1, 17.1] key i {
     <circle class="bolt" cx={back_board + 1.5} cy={y} r="0.35"/>
   }

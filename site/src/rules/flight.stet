@@ -3,7 +3,7 @@
 import ./body { Body, Pose, direction, half_width }
 import ./geometry { Vector }
 import ./motion { Contact, Motion }
-import ./pitch { Pitch, Stake, back_board, side_board }
+import ./pitch { Pitch, Stake, back_board, front_board, side_board }
 
 pub const step_seconds = 1.0 / 400.0
 const most_steps = 2000
@@ -46,7 +46,7 @@ pub fn fly(body: Body, pitch: Pitch, release: Release) -> Flight {
   var flight = Flight { poses: [motion.pose], landing_step, clanks: [] }
   for step in 1..=most_steps {
     motion.advance(step_seconds)
-    hit_boards(edit motion, body)
+    hit_boards(edit motion, body, not flight.clanks.is_empty())
     hit_stakes(edit motion, body, stakes, step, edit flight.clanks)
     flight.poses.push(motion.pose)
 
@@ -107,9 +107,13 @@ fn stake_contact(pose: Pose, body: Body, stake: Stake) -> (Contact, Int)? {
   (Contact { place: stake.place + normal * stake.radius, normal, depth }, nearest.link)
 }
 
-fn hit_boards(edit motion: Motion, body: Body) {
+// Only a stake can send a shoe back as far as the front board, so that one is left out until then.
+fn hit_boards(edit motion: Motion, body: Body, has_struck: Bool) {
   hit_board(edit motion, body, Vector { x: 1.0, y: 0.0 }, back_board)
   hit_board(edit motion, body, Vector { x: 0.0, y: motion.pose.place.y.sign() }, side_board)
+  if has_struck {
+    hit_board(edit motion, body, Vector { x: -1.0, y: 0.0 }, -front_board)
+  }
 }
 
 // The board stands `distance` from the origin, in the direction `outward`.

@@ -65,6 +65,12 @@ test "a blow in line with the balance point bounces straight back, and one off i
   expect glancing.spin > 1.0 and glancing.energy(body) < moving.energy(body)
 }
 
+test "a shoe that hits the post backward, on the fly, bounces as far as the front board" {
+  flight = fly(body_of(:moon), :post, Release { ..release_at(24.0, 0.0, 0.8), liveliness: 1.2 })
+  nearest = body_of(:moon).joints.map(joint => flight.rest().to_pit(joint).x).min() else 0.0
+  expect front_board < nearest < front_board + 3.0
+}
+
 type Along = Int where -34 <= it <= 26
 type Across = Int where -40 <= it <= 40
 type Turn = Int where 0 <= it <= 100
@@ -97,7 +103,7 @@ test "any shoe comes to rest inside the boards, and never sinks into a stake" (
   expect flight.poses.size < most_steps
 
   for place in body.joints.map(joint => flight.rest().to_pit(joint)) {
-    expect place.x < back_board and place.y.abs() < side_board
+    expect front_board < place.x < back_board and place.y.abs() < side_board
   }
 
   for stake in pitch.stakes() {

@@ -3,7 +3,8 @@
 import json { Json }
 import ./geometry { Vector }
 
-// Boards stand behind the pit and along both its sides.
+// Boards stand all round the pit. The one in front is low, so a shoe flies in over it.
+pub const front_board = -36.5
 pub const back_board = 19.0
 pub const side_board = 16.0
 

@@ -26,6 +26,11 @@ pub table Fate | label: Str    | title: Str         | is_ringer: Bool {
 pub data Shot { flight: Flight, lie: Lie, fate: Fate }
 
 pub fn pitch_shoe(shoe: Shoe, pitch: Pitch, release: Release) -> Shot {
+  // Only where the shoe rests decides a ringer, whatever it did on the way.
+  claim (result.lie == :ringer) == pitch.stakes().any(stake => {
+    stake.counts and hold_at(shoe, Body(shoe.joints), result.flight.rest(), stake) == :ringer
+  })
+
   body = Body(shoe.joints)
   flight = flight.fly(body, pitch, release)
   lie = lie_of(shoe, body, pitch, flight.rest())
@@ -38,11 +43,8 @@ pub fn pitch_shoe(shoe: Shoe, pitch: Pitch, release: Release) -> Shot {
   Shot { flight, lie, fate }
 }
 
-// Only the resting pose decides this. A shoe that's round two stakes is still one ringer.
+// A shoe that's round two stakes is still one ringer.
 fn lie_of(shoe: Shoe, body: Body, pitch: Pitch, rest: Pose) -> Lie {
-  claim (result == :ringer)
-    == pitch.stakes().any(stake => stake.counts and hold_at(shoe, body, rest, stake) == :ringer)
-
   stakes = pitch.stakes()
   if stakes.any(stake => stake.counts and hold_at(shoe, body, rest, stake) == :ringer) {
     return :ringer
