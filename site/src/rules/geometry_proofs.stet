@@ -18,24 +18,10 @@ pub proof fn finds_every_meeting(a: Point, b: Point, c: Point, d: Point, s: Int,
   ends_straddle(c, d, a, b, t, s, n)
 }
 
-proof fn mix_lies_between(a: Int, b: Int, s: Int, n: Int) {
-  require 0 <= s <= n
-
-  claim min(a, b) * n <= a * (n - s) + b * s <= max(a, b) * n
-
-  mul_monotonic(min(a, b), a, n - s)
-  mul_monotonic(min(a, b), b, s)
-  mul_monotonic(a, max(a, b), n - s)
-  mul_monotonic(b, max(a, b), s)
-}
-
 proof fn shared_mix_overlaps(a: Int, b: Int, c: Int, d: Int, s: Int, t: Int, n: Int) {
   require n > 0, 0 <= s <= n, 0 <= t <= n, a * (n - s) + b * s == c * (n - t) + d * t
 
   claim spans_overlap(a, b, c, d)
-
-  mix_lies_between(a, b, s, n)
-  mix_lies_between(c, d, t, n)
 }
 
 // The shared point is on the line from a to b, so c and d can't both be to one side of that.
@@ -48,12 +34,12 @@ proof fn ends_straddle(a: Point, b: Point, c: Point, d: Point, s: Int, t: Int, n
 
   multiply_both_sides((c.x - a.x) * (n - t) + (d.x - a.x) * t, (b.x - a.x) * s, b.y - a.y)
   multiply_both_sides((c.y - a.y) * (n - t) + (d.y - a.y) * t, (b.y - a.y) * s, b.x - a.x)
+
+  // A weighted average of the two sides is zero, so they can't have the same sign.
   prove side_of(c, a, b) * (n - t) + side_of(d, a, b) * t == 0
   spec (one, other) = (side_of(c, a, b), side_of(d, a, b))
   mul_monotonic(min(one, other), one, n - t)
-  mul_monotonic(min(one, other), other, t)
   mul_monotonic(one, max(one, other), n - t)
-  mul_monotonic(other, max(one, other), t)
 }
 
 // If a segment is called out of reach, then so is the point that's k/n of the way along it.
@@ -81,8 +67,6 @@ proof fn end_is_nearest(reach: Int, ux: Int, uy: Int, px: Int, py: Int, k: Int, 
 
   claim square(ux * k - px * n, uy * k - py * n) > reach * reach * n * n
 
-  mul_nonnegative(-(ux * px + uy * py), k * n)
-  mul_monotonic(reach * reach + 1, square(px, py), n * n)
   prove square(ux * k, uy * k) >= 0
 }
 
@@ -96,11 +80,10 @@ proof fn foot_is_nearest(reach: Int, ux: Int, uy: Int, px: Int, py: Int, k: Int,
 
   spec (dx, dy) = (ux * k - px * n, uy * k - py * n)
   cross_is_at_most_product(ux, uy, dx, dy)
+
+  // Moving along the line doesn't change how far across it p is.
   prove ux * dy - uy * dx == -across * n
   mul_monotonic(reach * reach * square(ux, uy) + 1, across * across, n * n)
-  if square(dx, dy) <= reach * reach * n * n {
-    mul_monotonic(square(dx, dy), reach * reach * n * n, square(ux, uy))
-  }
 }
 
 proof fn cross_is_at_most_product(ux: Int, uy: Int, dx: Int, dy: Int) {

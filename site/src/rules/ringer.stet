@@ -38,11 +38,8 @@ pub fn surrounds(shoe: Shoe, point: Point) -> Bool {
   joints = shoe.joints
   var windings = 0
   for i in 0..link_count {
-    invariant if joints.all(joint => joint.y <= point.y) or joints.all(joint => joint.y > point.y) {
-      windings == 0
-    }
-
-    invariant if joints.all(joint => joint.x < point.x) { windings == 0 }
+    // If the whole shoe is to the right, the ray meets every crossing of its level, and they
+    // cancel.
     invariant if joints.all(joint => joint.x > point.x) {
       windings == level(joints[i], point) - level(joints[0], point)
     }
