@@ -57,7 +57,7 @@ The claims are in site/src/rules. They cover calls that return, and not what the
   and never the one with fewer ringers. The order of a side's shoes makes no difference, and a better
   shoe never costs its side points. Which misses earn their 1 point is only tested.
 - A match's shoes never change, and each of its shots is worked out from them. That each side gets
-  its own shoe, on the right pitch, is only tested.
+  its own shoe, on the right pitch, is only tested, and so is saving a match and taking it up again.
 - A match is won exactly when six or more whole innings have been played and the totals differ, and
   by the side with more. It takes no throws after that. Adding up the totals is only tested.
 

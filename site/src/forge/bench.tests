@@ -30,6 +30,8 @@ test "the bench shows each pitch's ringers, their average, and the change from t
   tab.click("Lyre")
   wait_for_bench(tab)
   expect tab.texts(css(".score b")) == lyre.map(ringers => "{ringers}")
+  fall = (farrier.sum() + 3) / 6 - (lyre.sum() + 3) / 6
+  expect fall > 0 and tab.texts(css(".overall .change")) == ["−{fall}"]
   expect lyre[3] == 0 and tab.texts(css(".trial:nth-child(4) .change")) == ["−{farrier[3]}"]
 }
 

@@ -15,7 +15,7 @@ fn settings(tab: BrowserTab) -> List<Text> { tab.texts(css(".slider b")) }
 
 fn numbers_in(tab: BrowserTab, selector: Str, attribute: Str) -> List<F64> {
   text = tab.attribute(css(selector), attribute) else panic("{selector} has no {attribute}")
-  words = text.replace("(", " ").replace(")", " ").replace(",", " ")
+  words = text.replace("(", " ").replace(")", " ").replace(",", " ").replace(";", " ")
   words.words().list().filter_map(word => word.to_float())
 }
 
@@ -134,6 +134,7 @@ test "a volley's headline, key and drawing agree, and go when the aim changes" {
   expect tab.texts(css("h3")) == ["{ringers} ringers in 100"] and 20 < ringers < 70
   expect tab.texts(css(".key b")).filter_map(number => number.to_int()).sum() == 100
   expect tab.count(css(".scattered")) == 100 and tab.count(css(".scattered.ringer")) == ringers
+  expect numbers_in(tab, ".fates .glanced", "style") == [F64(counted(tab, "Clanged off"))]
 
   tab.type("Line", "16")
   expect tab.count(css(".scattered")) == 0 and tab.texts(css("h3")) == []
