@@ -74,7 +74,7 @@ pub view Anvil() {
     if workshop.pull is not none {
       <polyline class="before" points={iron.center_line(workshop.shoe.joints)}/>
     }
-    <Opening joints={@joints}/>
+    if @shown_flaw != some(:crosses_itself) { <Opening joints={@joints}/> }
     <rect class="vise" x="-0.55" y="-0.62" width="1.1" height="3" rx="0.14"/>
     <g class="bar">
       <Iron joints={@joints} finish={if @shown_flaw is none { :steel } else { :refused }}/>

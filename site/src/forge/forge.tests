@@ -37,7 +37,7 @@ test "a shape that crosses itself is marked, and springs back" {
   before = outline(tab)
   pull_tip_to(tab, -1.5, -5.0)
   expect tab.texts(css(".advice")) == ["The bar crosses itself. Let go here, and it springs back."]
-  expect tab.count(css(".fault")) == 1 and outline(tab) != before
+  expect tab.count(css(".fault")) == 1 and opening(tab) == [] and outline(tab) != before
 
   tab.pointer_up()
   expect tab.texts(css(".advice")) == ["Refused. The bar crosses itself. Your shoe is as it was."]

@@ -22,7 +22,7 @@ pub data Stake { place: Vector, radius: F64 = 0.5, counts: Bool = true }
 // `slope` pulls a skidding shoe to the pitcher's right, in the same units as a ground's drag.
 pub table Pitch | title: Str     | ground: Ground | slope: F64 | note: Str {
   backyard      | "Backyard"     | :sand          | 0.0        | "Loose sand. Land short, and let it slide on."
-  clay          | "Blue Clay"    | :clay          | 0.0        | "A shoe stops nearly where it drops."
+  clay          | "Blue Clay"    | :clay          | 0.0        | "Damp clay cuts a skid to about half."
   twins         | "The Twins"    | :sand          | 0.0        | "Either stake counts, and each gets in the other's way."
   post          | "Fence Post"   | :clay          | 0.0        | "A post three inches thick. Will your opening take it?"
   hill          | "Hardpan Hill" | :hardpan       | 30.0       | "Fast ground that falls away to the right."
