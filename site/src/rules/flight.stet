@@ -18,6 +18,9 @@ const board_bounce = 0.2
 // A touch that's slower than this, in inches a second, makes no sound and isn't recorded.
 const faintest_clank = 3.0
 
+// The inches by which a jammed shoe may overlap a stake, which is too little to see.
+const deepest_overlap = 0.01
+
 // `landing` is where the shoe would come down if nothing were in its way, and its angle is the
 // whole of the turn since it left the hand. `liveliness` scales the speed that this spot of ground
 // leaves it.
@@ -32,6 +35,13 @@ pub data Flight { poses: List<Pose>, landing_step: Int, clanks: List<Clank> }
 pub fn Flight.rest(self) -> Pose { @poses.last() else panic("a flight has at least one pose") }
 
 pub fn fly(body: Body, pitch: Pitch, release: Release) -> Flight {
+  claim result.poses.size > 1
+
+  // A shoe that starts clear of the stakes never sinks into one, however it jams.
+  claim if not is_sunk(result.poses[0], body, pitch.stakes()) {
+    every pose in result.poses { not is_sunk(pose, body, pitch.stakes()) }
+  }
+
   stakes = pitch.stakes()
   landing_step =
     ((release.landing.place.x - entry_x) / air_speed / step_seconds).to_int_clamped(1, most_steps)
@@ -45,9 +55,17 @@ pub fn fly(body: Body, pitch: Pitch, release: Release) -> Flight {
 
   var flight = Flight { poses: [motion.pose], landing_step, clanks: [] }
   for step in 1..=most_steps {
+    invariant flight.poses.size == step
+    invariant if not is_sunk(flight.poses[0], body, stakes) {
+      every pose in flight.poses { not is_sunk(pose, body, stakes) }
+    }
+
     motion.advance(step_seconds)
     hit_boards(edit motion, body, not flight.clanks.is_empty())
-    hit_stakes(edit motion, body, stakes, step, edit flight.clanks)
+    is_clear = hit_stakes(edit motion, body, stakes, step, edit flight.clanks)
+
+    // A shoe that's jammed on a stake gets no further, though the blows have changed its speed.
+    if not is_clear { motion.pose = flight.rest() }
     flight.poses.push(motion.pose)
 
     if step == landing_step { land(edit motion, pitch.ground.carry * release.liveliness) }
@@ -71,17 +89,24 @@ fn slide(edit motion: Motion, body: Body, pitch: Pitch) -> Bool {
 }
 
 // Moving clear of one contact can make another, as when a post is wedged between the tips. So this
-// goes round until there are none.
+// goes round until there are none. Between walls that are nearly parallel, as in a funnel, that
+// could take hundreds of rounds, so it returns false if the shoe is still sunk after a few.
 fn hit_stakes(
   edit motion: Motion,
   body: Body,
   stakes: [Stake],
   step: Int,
   edit clanks: List<Clank>,
-) {
+) -> Bool {
+  claim if result { not is_sunk(motion.pose, body, stakes) }
+
   for _ in 0..12 {
     var is_clear = true
-    for stake in stakes {
+    for i, stake in stakes {
+      invariant if is_clear {
+        every earlier in stakes[..i] { stake_contact(motion.pose, body, earlier) is none }
+      }
+
       (contact, link) = stake_contact(motion.pose, body, stake) else continue
       is_clear = false
       push = contact.normal.rotate(direction(-motion.pose.angle))
@@ -91,8 +116,16 @@ fn hit_stakes(
       }
     }
 
-    if is_clear { return }
+    if is_clear { return true }
   }
+
+  not is_sunk(motion.pose, body, stakes)
+}
+
+fn is_sunk(pose: Pose, body: Body, stakes: [Stake]) -> Bool {
+  stakes.any(stake => {
+    stake_contact(pose, body, stake) is some((contact, _)) and contact.depth > deepest_overlap
+  })
 }
 
 // The deepest overlap between the shoe and the stake, and the link that it's on.

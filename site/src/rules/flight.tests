@@ -1,7 +1,11 @@
 import math { pi, tau }
+import random
 import ./bar { Bar }
 import ./patterns { Pattern }
+import ./ringer
+import ./shapes { any_funnel, any_shoe, forged }
 import ./shoe { Shoe }
+import ./throw { Aim, Throw }
 
 fn body_of(pattern: Pattern) -> Body { Body(pattern.shoe().joints) }
 
@@ -99,7 +103,12 @@ test "any shoe comes to rest inside the boards, and never sinks into a stake" (
 ) {
   body = Body((tweaked(pattern, tweaks) else return).joints)
   release = release_at(F64(along), F64(across) / 3.0, F64(turn) / 37.0)
-  flight = fly(body, pitch, Release { ..release, liveliness: 1.0 + F64(liveliness) / 50.0 })
+  expect_sound_flight(body, pitch, Release { ..release, liveliness: 1.0 + F64(liveliness) / 50.0 })
+}
+
+// The shoe comes to rest inside the boards, and is never a fiftieth of an inch into a stake.
+fn expect_sound_flight(body: Body, pitch: Pitch, release: Release) {
+  flight = fly(body, pitch, release)
   expect flight.poses.size < most_steps
 
   for place in body.joints.map(joint => flight.rest().to_pit(joint)) {
@@ -108,7 +117,88 @@ test "any shoe comes to rest inside the boards, and never sinks into a stake" (
 
   for stake in pitch.stakes() {
     for pose in flight.poses {
-      expect body.nearest_to(pose.to_shoe(stake.place)).distance > stake.radius + half_width - 0.05
+      expect body.nearest_to(pose.to_shoe(stake.place)).distance > stake.radius + half_width - 0.02
     }
   }
+}
+
+test "a shoe of any legal shape flies soundly, in the least steady hand" (seed: Int, throw: Throw) {
+  body = Body(any_shoe(seed).joints)
+  for pitch in Pitch.all { expect_sound_flight(body, pitch, throw.release(1.5)) }
+}
+
+// Sends the opening nearly straight at the stake, so that the two meet at about full speed. With
+// only a quarter turn, it's hardly spinning.
+fn release_onto(stake: Stake, edit rng: random.Rng) -> Release {
+  (along, across, turns) = (rng.float() * 12.0, rng.float() - 0.5, (rng.float() - 0.5) / 20.0)
+  release_at(stake.place.x + along, stake.place.y + across, 0.25 + turns)
+}
+
+test "a funnel flies soundly when it's thrown straight onto each stake" (seed: Int) {
+  body = Body(any_funnel(seed).joints)
+  var rng = random.new(seed)
+  for pitch in Pitch.all {
+    for stake in pitch.stakes() {
+      expect_sound_flight(body, pitch, release_onto(stake, edit rng))
+    }
+  }
+}
+
+test "a neck that jams on a stake stops there" {
+  // Each of these once sank about a tenth of an inch.
+  (arm, pitch, aim, luck) = each(
+    (
+      [10, 0, 0, 0, 40, 40, 40, 16, 0, 0, -40, -40, -3, 0, 0],
+      Pitch.gate,
+      Aim { distance: 488, turn: 440, line: -1 },
+      330,
+    ),
+    (
+      [10, 0, 0, 40, 40, 38, 0, 0, -40, -8, 0, 0, 0, 0, 0],
+      Pitch.post,
+      Aim { distance: 480, turn: 450, line: -1 },
+      183,
+    ),
+    (
+      [8, 8, 8, 8, 8, 18, 18, 18, 18, 18, 18, 35, 35, 35, 35],
+      Pitch.backyard,
+      Aim { distance: 481, turn: 485, line: -3 },
+      0,
+    ),
+  )
+
+  body = Body(forged(Bar.symmetric(arm.map(bend => bar.Bend(bend)))).joints)
+  expect_sound_flight(body, pitch, Throw { aim, luck }.release(1.0))
+}
+
+// The joint at which a funnel's right wall is nearest its left, if that's `width` mils away, give
+// or take 25, and there's room for a post behind it.
+fn neck_of(shoe: Shoe, width: Int) -> geometry.Point? {
+  neck = try shoe.joints[20..].min_by(joint => joint.x)
+  if (2 * neck.x - 600 - width).abs() <= 25 and neck.y < -3000 { neck } else { none }
+}
+
+// How many of 100 throws get the stake past a neck of this width, over five funnels that have one.
+fn passes_through(width: Int, pitch: Pitch) -> Int {
+  stake = pitch.stakes()[0]
+  var rng = random.new(width), funnels = 0, passes = 0
+  while funnels < 5 {
+    shoe = any_funnel(rng.below(1_000_000))
+    neck = neck_of(shoe, width) else continue
+    body = Body(shoe.joints)
+    funnels += 1
+    for _ in 0..20 {
+      poses = fly(body, pitch, release_onto(stake, edit rng)).poses
+      places = poses.map(pose => geometry.nearest_point(pose.to_shoe(stake.place) + body.balance))
+      if places.any(place => place.y > neck.y and ringer.surrounds(shoe, place)) { passes += 1 }
+    }
+  }
+
+  passes
+}
+
+test "a stake gets through a neck that's a tenth of an inch wider than it, and not one narrower" {
+  (pitch, stake_width) = each((Pitch.backyard, 1000), (Pitch.post, 3000))
+  expect passes_through(stake_width + 100, pitch) > 10
+  expect passes_through(stake_width - 100, pitch) == 0
 }

@@ -1,0 +1,56 @@
+// Shoes for other tests to try, which are nothing like the ready-made ones. Few bars pass
+// inspection, so each maker draws from its seed until one does.
+import random
+import ./bar { Arm, Bar, Bend }
+import ./shoe { Shoe }
+
+pub fn forged(bar: Bar) -> Shoe {
+  Shoe.forge(bar) catch flaw { panic("the bar was refused as {flaw.name}") }
+}
+
+// The arms mirror each other, or make an S, or have nothing to do with each other.
+pub fn any_bar(edit rng: random.Rng) -> Bar {
+  left = any_arm(edit rng)
+  match rng.below(4) {
+    0 => Bar.symmetric(left)
+    1 => Bar { left, right: left.map(bend => -bend) }
+    else => Bar { left, right: any_arm(edit rng) }
+  }
+}
+
+// A few arcs, many of them as tight as the bar allows.
+fn any_arm(edit rng: random.Rng) -> Arm {
+  var bends = List<Bend>()
+  while bends.size < 15 {
+    bend = rng.between(-50, 50).clamp(-40, 40)
+    bends.grow_by(rng.between(1, 6), bend)
+  }
+
+  bends[..15]
+}
+
+pub fn any_shoe(seed: Int) -> Shoe {
+  var rng = random.new(seed)
+  loop {
+    return Shoe.forge(any_bar(edit rng)) catch _ { continue }
+  }
+}
+
+// A shoe that opens upward, with straight walls that may close in to a neck and then flare.
+pub fn any_funnel(seed: Int) -> Shoe {
+  var rng = random.new(seed)
+  loop {
+    var headings = List.filled(rng.between(0, 4), 10)
+    headings.grow_by(rng.between(0, 5), rng.between(60, 100))
+    headings.grow_by(rng.between(0, 6), rng.between(80, 150))
+    headings.grow_by(15 - headings.size, rng.between(40, 100))
+    return Shoe.forge(Bar.symmetric(arm_along(headings))) catch _ { continue }
+  }
+}
+
+// Turns toward each heading as fast as the bar can bend.
+fn arm_along(headings: [Int]) -> Arm {
+  var bends = List<Bend>()
+  for heading in headings { bends.push((heading - bends.sum()).clamp(-40, 40)) }
+  bends
+}
