@@ -57,6 +57,11 @@ pub fn Bar.joints(self) -> List<Point> {
   claim result.size == link_count + 1
   claim every i in 0..link_count { is_link(result[i], result[i + 1]) }
 
+  // This says the same in plain numbers, so that it doesn't follow a change to the constants.
+  claim result.size == 31 and every i in 0..30 {
+    599 * 599 <= squared_distance(result[i], result[i + 1]) <= 601 * 601
+  }
+
   (left, right) = (trace_arm(@left), trace_arm(@right))
   List.filled_by(link_count + 1, i => {
     if i >= links_per_arm { return right[i - links_per_arm] }

@@ -1,5 +1,5 @@
-// The rules lean on two tests from geometry.stet. These proofs show that neither can miss anything,
-// by comparing it with the points along a segment.
+// The rules lean on two tests from geometry.stet. These proofs compare them with the points along
+// a segment. Neither can miss anything, and `is_within` can't find what isn't there.
 import ./geometry {
   Point, is_within, segments_meet, side_of, spans_overlap, squared_distance, straddles,
 }
@@ -59,6 +59,25 @@ pub proof fn finds_every_touch(reach: Int, point: Point, a: Point, b: Point, k: 
   }
 }
 
+// If a segment is called within reach, then so is some point on it, which is k/n of the way along.
+pub proof fn invents_no_touch(reach: Int, point: Point, a: Point, b: Point) {
+  require is_within(reach, point, a, b)
+
+  spec (ux, uy) = (b.x - a.x, b.y - a.y)
+  spec (px, py) = (point.x - a.x, point.y - a.y)
+  spec n = max(1, square(ux, uy))
+  spec k = max(0, min(ux * px + uy * py, n))
+  claim square(ux * k - px * n, uy * k - py * n) <= reach * reach * n * n
+
+  if ux * px + uy * py <= 0 {
+    mul_monotonic(square(px, py), reach * reach, n * n)
+  } else if ux * px + uy * py >= square(ux, uy) {
+    mul_monotonic(square(ux - px, uy - py), reach * reach, n * n)
+  } else {
+    foot_is_within(reach, ux, uy, px, py, k, n)
+  }
+}
+
 spec fn square(x: Int, y: Int) -> Int { x * x + y * y }
 
 // The segment runs from the origin to u. If it leads away from p, no part is nearer than its start.
@@ -84,6 +103,19 @@ proof fn foot_is_nearest(reach: Int, ux: Int, uy: Int, px: Int, py: Int, k: Int,
   // Moving along the line doesn't change how far across it p is.
   prove ux * dy - uy * dx == -across * n
   mul_monotonic(reach * reach * square(ux, uy) + 1, across * across, n * n)
+}
+
+// The foot of the perpendicular is just as far from p as p is across the line.
+proof fn foot_is_within(reach: Int, ux: Int, uy: Int, px: Int, py: Int, k: Int, n: Int) {
+  spec across = ux * py - uy * px
+
+  require n == square(ux, uy), k == ux * px + uy * py, across * across <= reach * reach * n
+
+  claim square(ux * k - px * n, uy * k - py * n) <= reach * reach * n * n
+
+  prove ux * k - px * n == uy * across and uy * k - py * n == -ux * across
+  prove square(uy * across, -ux * across) == across * across * n
+  mul_monotonic(across * across, reach * reach * n, n)
 }
 
 proof fn cross_is_at_most_product(ux: Int, uy: Int, dx: Int, dy: Int) {

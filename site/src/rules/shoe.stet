@@ -10,9 +10,12 @@ pub const widest_opening = 6000
 pub type Flaw = crosses_itself | touches_itself | too_narrow | too_wide
 
 pub type Shoe { pub readonly bar: Bar, pub readonly joints: List<Point> }
+  // A shoe is saved and shared as its bar, so that has to be the one that was inspected.
+  claim @joints == @bar.joints()
   claim @joints.size == link_count + 1
   claim every i in 0..link_count { bar.is_link(@joints[i], @joints[i + 1]) }
   claim never_crosses(@joints)
+  claim never_touches(@joints)
   claim has_opening(@joints)
 
 // No link meets another, apart from its two neighbors.
@@ -24,6 +27,18 @@ spec fn never_crosses(joints: [Point]) -> Bool {
   }
 }
 
+// No joint is within the bar's width, 0.6 inches, of a link with three or more others between them.
+spec fn never_touches(joints: [Point]) -> Bool {
+  every joint in 0..=link_count {
+    every link in 0..link_count {
+      if link >= joint + 3 or link + 1 <= joint - 3 {
+        not is_within(600, joints[joint], joints[link], joints[link + 1])
+      }
+    }
+  }
+}
+
+// From 1.2 to 6 inches are clear between the tips, so their centers are 0.6 inches further apart.
 spec fn has_opening(joints: [Point]) -> Bool {
   1800 * 1800 <= squared_distance(joints[0], joints[link_count]) <= 6600 * 6600
 }
@@ -31,9 +46,7 @@ spec fn has_opening(joints: [Point]) -> Bool {
 pub fn Shoe.forge(bar: Bar) -> Shoe fails Flaw {
   claim if succeeds { result.bar == bar and result.joints == bar.joints() }
   claim succeeds
-    == (never_crosses(bar.joints())
-      and has_opening(bar.joints())
-      and find_touch(bar.joints()) is none)
+    == (never_crosses(bar.joints()) and has_opening(bar.joints()) and never_touches(bar.joints()))
 
   joints = bar.joints()
   if find_crossing(joints) is not none { fail Flaw.crosses_itself }
@@ -72,6 +85,8 @@ pub fn find_crossing(joints: [Point]) -> Point? {
 // Returns a joint where the bar's thickness runs into a part that's more than two links away.
 pub fn find_touch(joints: [Point]) -> Point? {
   require joints.size == link_count + 1
+
+  claim (result is none) == never_touches(joints)
 
   for i, joint in joints {
     for link in 0..link_count {

@@ -1,4 +1,6 @@
+import random
 import ./patterns { Pattern }
+import ./shapes { any_bar }
 
 test "every pattern is a legal shoe" { expect flaw_of(each(Pattern.all).bar()) is none }
 
@@ -35,4 +37,43 @@ test "a ring and a straight bar both lack a proper opening" {
 test "the opening leaves out the bar's own width" {
   upright = Bar.symmetric([0, 0, 30, 30, 30, 0, 0, 0, 0, 0, 0, 0, 0, 0, 0])
   expect opening_of(upright.joints()).is_near(2.0 * (1.2 + 0.52 + 0.3) - 0.6, 1e-9)
+}
+
+// How near the center line comes to itself, in inches, between places that are two or more links
+// apart along it. It tries ten places on each link, so it may be up to 0.06 too far.
+fn nearest_approach(bar: Bar) -> F64 {
+  joints = bar.joints().map(joint => joint.in_inches())
+  places = List.filled_by(300, i => joints[i / 10].mix(joints[i / 10 + 1], F64(i % 10) / 10.0))
+    + [joints[30]]
+  var least = F64.infinity()
+  for later in 20..places.size {
+    for earlier in places[..=later - 20] {
+      least = min(least, (places[later] - earlier).length_squared())
+    }
+  }
+
+  least.sqrt()
+}
+
+test "inspection agrees with measuring the bar all along its length" (seed: Int) {
+  var rng = random.new(seed)
+  bar = any_bar(edit rng)
+  (approach, opening) = (nearest_approach(bar), opening_of(bar.joints()))
+  match flaw_of(bar) {
+    none => expect approach > 0.6 and 1.2 - 1e-9 <= opening <= 6.0 + 1e-9
+    some(:crosses_itself) => expect approach < 0.06
+    some(:touches_itself) => expect approach < 0.61
+    some(:too_narrow) => expect opening < 1.2
+    some(:too_wide) => expect opening > 6.0
+  }
+}
+
+test "a tip may come to within a hair of the bar, but not a hundredth of an inch into it" {
+  (clear, sunk) = (curled_to(-21), curled_to(-20))
+  expect 0.6 < nearest_approach(clear) < 0.601 and 0.59 < nearest_approach(sunk) < 0.6
+  expect flaw_of(clear) is none and flaw_of(sunk) == some(Flaw.touches_itself)
+}
+
+fn curled_to(last: bar.Bend) -> Bar {
+  Bar { ..Pattern.farrier.bar(), right: [10, 20, 20, 20, 0, 0, 0, 0, 40, 40, 40, 40, 40, 40, last] }
 }
