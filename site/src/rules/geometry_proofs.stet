@@ -18,7 +18,7 @@ pub proof fn finds_every_meeting(a: Point, b: Point, c: Point, d: Point, s: Int,
   ends_straddle(c, d, a, b, t, s, n)
 }
 
-proof fn shared_mix_overlaps(a: Int, b: Int, c: Int, d: Int, s: Int, t: Int, n: Int) {
+pub proof fn shared_mix_overlaps(a: Int, b: Int, c: Int, d: Int, s: Int, t: Int, n: Int) {
   require n > 0, 0 <= s <= n, 0 <= t <= n, a * (n - s) + b * s == c * (n - t) + d * t
 
   claim spans_overlap(a, b, c, d)

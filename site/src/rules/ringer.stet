@@ -2,6 +2,7 @@
 // very joints that the shoe was forged with.
 import ./bar { link_count }
 import ./geometry { Point, is_within, side_of }
+import ./ringer_proofs { windings_of }
 import ./shoe { Shoe }
 
 // A shoe is `on_the_line` if it surrounds the stake, but a line between its tips would touch it.
@@ -10,6 +11,7 @@ pub type Hold = outside | on_the_line | ringer
 pub fn hold_on(shoe: Shoe, stake: Point, radius: Int) -> Hold {
   spec tips_clear = not is_within(radius, stake, shoe.joints[0], shoe.joints[link_count])
   claim (result == :ringer) == (surrounds(shoe, stake) and tips_clear)
+  claim (result == :outside) == not surrounds(shoe, stake)
 
   // A shoe that lies wholly to one side of the stake is never called a ringer.
   claim if result == :ringer {
@@ -26,7 +28,10 @@ pub fn hold_on(shoe: Shoe, stake: Point, radius: Int) -> Hold {
 }
 
 // Whether the bar, closed by the line between its tips, winds around the point.
+// ringer_proofs.stet shows what that count means.
 pub fn surrounds(shoe: Shoe, point: Point) -> Bool {
+  claim result == (windings_of(shoe, point, 31) != 0)
+
   claim if result {
     shoe.joints.any(joint => joint.y <= point.y) and shoe.joints.any(joint => joint.y > point.y)
   }
@@ -38,6 +43,8 @@ pub fn surrounds(shoe: Shoe, point: Point) -> Bool {
   joints = shoe.joints
   var windings = 0
   for i in 0..link_count {
+    invariant windings == windings_of(shoe, point, i)
+
     // If the whole shoe is to the right, the ray meets every crossing of its level, and they
     // cancel.
     invariant if joints.all(joint => joint.x > point.x) {
@@ -47,7 +54,10 @@ pub fn surrounds(shoe: Shoe, point: Point) -> Bool {
     windings += ray_crossing(point, joints[i], joints[i + 1])
   }
 
-  windings + ray_crossing(point, joints[link_count], joints[0]) != 0
+  windings += ray_crossing(point, joints[link_count], joints[0])
+  proof unfold windings_of(shoe, point, 31)
+  prove windings == windings_of(shoe, point, 31)
+  windings != 0
 }
 
 spec fn level(joint: Point, point: Point) -> Int {

@@ -1,6 +1,8 @@
 import math { pi, tau }
-import ./bar { Bar }
+import random
+import ./bar { Arm, Bar }
 import ./patterns { Pattern }
+import ./shapes { any_shoe, forged }
 
 // A square U, whose tips are at x = ±2020 and y = -6820.
 fn square_shoe() -> Shoe {
@@ -35,6 +37,45 @@ test "a stake that's past a crab's hooks, but in front of their tips, isn't a ri
   expect hold_on(crab, Point { x: 0, y: crab.joints[0].y - 300 }, 100) == :outside
 }
 
+fn holds(bar: Bar, places: [(Int, Int)]) -> List<Hold> {
+  places.map(((x, y)) => hold_on(forged(bar), Point { x, y }, 500))
+}
+
+test "a shoe that opens downward is rung from below" {
+  flipped = Bar.symmetric(Pattern.farrier.bar().left.map(bend => -bend))
+  expect holds(flipped, [(0, 3000), (0, 7000), (0, 8000), (0, -3000)])
+    == [:ringer, :on_the_line, :outside, :outside]
+}
+
+test "an S can be rung in either of its bows, but not beside them" {
+  // The upper bow opens to the left and the lower to the right, and the tips are level with the
+  // toe.
+  right: Arm = [10, 15, 20, 20, 25, 25, 25, 25, 25, 25, 20, 0, 0, 0, 0]
+  s_shape = Bar { left: right.map(bend => -bend), right }
+  expect holds(s_shape, [(400, -1600), (-400, 1600)]) == [:ringer, :ringer]
+  expect holds(s_shape, [(2700, -900), (-2700, 900)]) == [:outside, :outside]
+}
+
+test "a stake in the eye of a spiral, which goes round it twice, is a ringer" {
+  spiral = Bar {
+    left: [15, 15, 15, 15, 15, 15, 14, 14, 14, 13, 13, 13, 12, 12, 12],
+    right: [16, 17, 18, 19, 20, 22, 24, 26, 28, 31, 34, 37, 40, 40, 40],
+  }
+
+  expect turns_around(spiral.joints(), Point { x: 200, y: -2400 }).abs().is_near(2.0, 1e-9)
+  expect holds(spiral, [(200, -2400), (800, -4000), (2600, -3400)]) == [:ringer, :ringer, :outside]
+}
+
+test "a bar that crosses the line between its tips can be rung on either side of that line" {
+  // The right arm curls outward and back down, so the line cuts it off from the rest of the shoe.
+  curled = Bar {
+    left: [10, 20, 20, 20, 20, 0, 0, 0, 0, 0, 0, 30, 40, 40, 20],
+    right: [10, 20, 20, 20, 10, 0, 0, 0, -40, -40, -40, -40, -30, 0, 0],
+  }
+
+  expect holds(curled, [(0, -2000), (2900, -3050), (1800, -5200)]) == [:ringer, :ringer, :outside]
+}
+
 // Adds up the angle that someone standing at the point turns through to follow the outline.
 fn turns_around(joints: [Point], point: Point) -> F64 {
   bearings = joints.map(joint => F64(joint.y - point.y).atan2(F64(joint.x - point.x)))
@@ -55,5 +96,18 @@ test "surrounding agrees with walking round the outline" (pattern: Pattern, x: N
   is_on_outline = edges.any(((a, b)) => is_within(0, point, a, b))
   if not is_on_outline {
     expect surrounds(shoe, point) == (turns_around(shoe.joints, point).abs() > 0.5)
+  }
+}
+
+test "surrounding agrees with that walk for any legal shape, even level with a joint" (seed: Int) {
+  shoe = any_shoe(seed)
+  edges = List.filled_by(31, i => (shoe.joints[i], shoe.joints[(i + 1) % 31]))
+  var rng = random.new(seed)
+  for joint in shoe.joints {
+    x = joint.x + rng.between(-2000, 2000)
+    for point in [Point { x, y: joint.y }, Point { x, y: joint.y + rng.between(-2000, 2000) }] {
+      if edges.any(((a, b)) => is_within(0, point, a, b)) { continue }
+      expect surrounds(shoe, point) == (turns_around(shoe.joints, point).abs() > 0.5)
+    }
   }
 }
