@@ -26,10 +26,14 @@ pub table Fate | label: Str    | title: Str         | is_ringer: Bool {
 pub data Shot { flight: Flight, lie: Lie, fate: Fate }
 
 pub fn pitch_shoe(shoe: Shoe, pitch: Pitch, release: Release) -> Shot {
+  claim identical(result.flight, flight.fly(Body(shoe.joints), pitch, release))
+
   // Only where the shoe rests decides a ringer, whatever it did on the way.
-  claim (result.lie == :ringer) == pitch.stakes().any(stake => {
-    stake.counts and hold_at(shoe, Body(shoe.joints), result.flight.rest(), stake) == :ringer
-  })
+  claim (result.lie == :ringer)
+    == pitch.stakes().any(stake => { stake.counts and is_rung(shoe, result.flight.rest(), stake) })
+
+  // The story that's told of a throw never contradicts its score.
+  claim result.fate.is_ringer == (result.lie == :ringer)
 
   body = Body(shoe.joints)
   flight = flight.fly(body, pitch, release)
@@ -41,6 +45,14 @@ pub fn pitch_shoe(shoe: Shoe, pitch: Pitch, release: Release) -> Shot {
   }
 
   Shot { flight, lie, fate }
+}
+
+// The brief's rule, for one stake at its own thickness. It's kept apart from `hold_at`, so that a
+// slip there can't change both.
+spec fn is_rung(shoe: Shoe, rest: Pose, stake: Stake) -> Bool {
+  center = geometry.nearest_point(rest.to_shoe(stake.place) + Body(shoe.joints).balance)
+  surrounds(shoe, center)
+    and not geometry.is_within(geometry.mils(stake.radius), center, shoe.joints[0], shoe.joints[30])
 }
 
 // A shoe that's round two stakes is still one ringer.

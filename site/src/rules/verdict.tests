@@ -1,5 +1,7 @@
+import random
 import ./geometry { Vector }
 import ./patterns { Pattern }
+import ./shapes { any_shoe }
 import ./throw { Aim, Throw }
 
 // Lays a farrier's shoe open to the far end, with the middle of its toe at (x, y).
@@ -22,6 +24,86 @@ test "either twin can be rung, and a miss is measured to the nearer" {
 
 test "ringing the gatekeeper's black stake is no ringer" {
   expect lie_with_toe_at(:gate, -7.0, 4.0) is :away(_)
+}
+
+test "the line between the tips has to clear each stake at its own thickness" {
+  // The farrier's tips are 7.23 inches ahead of its toe.
+  (pitch, radius) = each((Pitch.backyard, 0.5), (Pitch.post, 1.5))
+  expect lie_with_toe_at(pitch, -7.22 + radius, 0.0) == :ringer
+  expect lie_with_toe_at(pitch, -7.24 + radius, 0.0) is :away(_)
+}
+
+// The stakes that count, as (x, y, radius). They're written out again so that a slip in either
+// shows.
+fn counting_stakes(pitch: Pitch) -> List<(F64, F64, F64)> {
+  match pitch {
+    :twins => [(0.0, -2.1, 0.5), (0.0, 2.1, 0.5)]
+    :post => [(0.0, 0.0, 1.5)]
+    else => [(0.0, 0.0, 0.5)]
+  }
+}
+
+// The joints as they lie in the pit, measured from (x, y).
+fn laid_out(shoe: Shoe, rest: Pose, x: F64, y: F64) -> List<Vector> {
+  joints = shoe.joints.map(joint => Vector { x: F64(joint.x), y: F64(joint.y) } / 1000.0)
+  var balance = (joints[0] + joints[30]) / 60.0
+  for joint in joints[1..30] { balance += joint / 30.0 }
+
+  (cos, sin) = (rest.angle.cos(), rest.angle.sin())
+  joints.map(joint => {
+    arm = joint - balance
+    rest.place + Vector { x: arm.x * cos - arm.y * sin - x, y: arm.x * sin + arm.y * cos - y }
+  })
+}
+
+// How far the segment passes from the origin.
+fn passes_at(a: Vector, b: Vector) -> F64 {
+  is_beside = a.dot(b - a) < 0.0 < b.dot(b - a)
+  if is_beside { a.cross(b).abs() / (b - a).length() } else { min(a.length(), b.length()) }
+}
+
+// Judges a shoe where it lies, in floats and by angles. The real judge rounds to a mil, so this
+// gives none for a shoe that's within a few mils of another ruling.
+fn lie_by_eye(shoe: Shoe, pitch: Pitch, rest: Pose) -> Lie? {
+  var tenths = F64.infinity()
+  for (x, y, radius) in counting_stakes(pitch) {
+    joints = laid_out(shoe, rest, x, y)
+    nearest = List.filled_by(30, i => passes_at(joints[i], joints[i + 1])).min() else 0.0
+    clearance = passes_at(joints[0], joints[30]) - radius
+    if nearest < 0.002 or clearance.abs() < 0.002 { return none }
+
+    turns = List.filled_by(31, i => {
+      joints[i].cross(joints[(i + 1) % 31]).atan2(joints[i].dot(joints[(i + 1) % 31]))
+    })
+
+    if turns.sum().abs() > pi and clearance > 0.0 { return :ringer }
+    tenths = min(tenths, (nearest - 0.3 - radius) * 10.0)
+  }
+
+  if (tenths - tenths.floor()).is_near(0.5, 1e-6) { return none }
+  :away(tenths.round().to_int_clamped(low: 0))
+}
+
+test "a shoe of any shape, wherever it lies, is judged as it would be by eye" (
+  seed: Int,
+  pitch: Pitch,
+) {
+  shoe = any_shoe(seed)
+  var rng = random.new(seed)
+  for reach in [1.0, 2.0, 3.0, 4.0, 6.0, 12.0] {
+    place = Vector { x: rng.float() * 2.0 - 1.0, y: rng.float() * 2.0 - 1.0 } * reach
+    rest = Pose { place, angle: rng.float() * 20.0 }
+    if lie_by_eye(shoe, pitch, rest) is some(lie) {
+      expect lie_of(shoe, Body(shoe.joints), pitch, rest) == lie
+    }
+  }
+}
+
+test "a throw is judged where it comes to rest" (pattern: Pattern, pitch: Pitch, throw: Throw) {
+  shot = pitch_shoe(pattern.shoe(), pitch, throw.release(1.0))
+  if lie_by_eye(pattern.shoe(), pitch, shot.flight.poses[shot.flight.poses.size - 1]) is some(lie) {
+    expect shot.lie == lie
+  }
 }
 
 fn fates_of(pattern: Pattern, pitch: Pitch, aim: Aim) -> List<Fate> {
