@@ -1,7 +1,7 @@
 // The scorecard of a match. The sides take turns, with the player first, and an inning is two shoes
 // each on one pitch. There's an inning for every pitch, and then more for as long as it's a tie.
 import ./pitch { Pitch }
-import ./scoring { Count, Lie, Pair }
+import ./scoring { Count, Lie, Pair, points_due }
 
 pub const shoes_per_inning = 4
 pub const usual_innings = Pitch.all.size
@@ -37,7 +37,20 @@ pub fn Card.innings(self) -> List<Inning> {
   })
 }
 
-pub fn Card.total(self, side: Side) -> Int { @innings().sum(inning => inning.count(side).points()) }
+// What the rules give a side for an inning, read straight from the lies.
+spec fn due_in(lies: [Lie], inning: Int, side: Side) -> Int {
+  if not (0 <= inning < lies.size / 4) { return 0 }
+  player: Pair = [lies[4 * inning], lies[4 * inning + 2]]
+  rival: Pair = [lies[4 * inning + 1], lies[4 * inning + 3]]
+  if side == :player { points_due(player, rival) } else { points_due(rival, player) }
+}
+
+pub fn Card.total(self, side: Side) -> Int {
+  // A total is the sum of the side's finished innings.
+  claim result == range_list(0, @lies.size / 4).sum(inning => due_in(@lies, inning, side))
+
+  @innings().sum(inning => inning.count(side).points())
+}
 
 pub fn Card.is_between_innings(self) -> Bool { @lies.size % shoes_per_inning == 0 }
 

@@ -20,3 +20,8 @@ test "a tie goes on to extra innings, back on the first pitch" {
   expect card_of(tied + [all_ringers, player_by_four]).winner() == some(Side.player)
   expect pitch_of(5) == :gate and pitch_of(6) == :backyard
 }
+
+test "an empty card has no points and no winner, and nor does a lead in mid-inning win" {
+  expect card_of([]).total(:player) == 0 and card_of([]).winner() is none
+  expect card_of(List.filled(6, all_ringers) + [[:ringer, :away(90), :ringer]]).winner() is none
+}

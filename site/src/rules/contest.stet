@@ -1,6 +1,7 @@
 // A match, in which each side has one shoe from start to finish.
 import ./card { Card, Side, pitch_of, shoes_per_inning, side_of }
 import ./coach
+import ./pitch { Pitch }
 import ./shoe { Shoe }
 import ./throw { Aim, Throw, usual_shake }
 import ./verdict { Shot }
@@ -13,6 +14,15 @@ pub fn Entry.shoe_of(self, side: Side) -> read Shoe {
 
 // Plays out the match's throw of this number, counting from zero.
 fn Entry.shot(self, number: Size, throw: Throw) -> Shot {
+  // The player throws first. Each side has its own shoe and its own hand, and the six pitches come
+  // round in order, four shoes to each.
+  spec pitch = Pitch.all[number / 4 % 6]
+  claim if number % 2 == 0 {
+    identical(result, verdict.pitch_shoe(@shoe, pitch, throw.release(1.0)))
+  } else {
+    identical(result, verdict.pitch_shoe(@rival_shoe, pitch, throw.release(@rival_shake)))
+  }
+
   side = side_of(number)
   shake = if side == :player { usual_shake } else { @rival_shake }
   verdict.pitch_shoe(@shoe_of(side), pitch_of(number / shoes_per_inning), throw.release(shake))
@@ -37,10 +47,17 @@ pub fn Contest.new(entry: Entry) -> Contest {
 
 // The card as it stood after the first so many shoes.
 pub fn Contest.card_after(self, shoes: Size) -> Card {
+  claim result.lies.size == shoes
+  claim every number in 0..shoes { result.lies[number] == @shots[number].lie }
+
   Card { lies: @shots[..shoes].map(shot => shot.lie) }
 }
 
-pub fn Contest.is_over(self) -> Bool { @card_after(@shots.size).winner() is not none }
+pub fn Contest.is_over(self) -> Bool {
+  claim result == (Card { lies: @shots.map(shot => shot.lie) }.winner() is not none)
+
+  @card_after(@shots.size).winner() is not none
+}
 
 // Throws for whichever side is next. Once the match is over, this does nothing.
 pub fn Contest.pitch(edit self, throw: Throw) {

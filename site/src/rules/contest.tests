@@ -1,5 +1,4 @@
 import ./patterns { Pattern }
-import ./pitch { Pitch }
 import ./rival { Rival }
 
 fn lyre_against_moon() -> Contest {
