@@ -5,9 +5,10 @@ import ../parts/iron { Thumbnail }
 import ../pit/controls { AimSliders, Report }
 import ../pit/pit { Pit }
 import ../rules/card { Side, side_of, usual_innings }
+import ../rules/record { Game }
 import ./lobby { Lobby }
 import ./scorecard { Scorecard }
-import ./season { Game }
+import ./season
 
 pub view Match() {
   if season.game is some(game) { <Court game={game}/> } else { <Lobby/> }

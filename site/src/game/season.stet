@@ -1,5 +1,4 @@
-// The match that's being played, and the rivals who have been beaten. A match is saved as its
-// throws, and everything else is worked out by playing those again.
+// The match that's being played, and the rivals who have been beaten.
 import json { Json }
 import storage
 import ../parts/iron { Finish }
@@ -7,20 +6,13 @@ import ../pit/aims { aim_on }
 import ../pit/shoes { Thrown }
 import ../rules/bar { Bar }
 import ../rules/card { Card, pitch_of, shoes_per_inning, side_of }
-import ../rules/contest { Contest, Entry }
+import ../rules/record { Exchange, Game, Record }
 import ../rules/rival { Rival }
 import ../rules/shoe { Shoe }
 import ../rules/throw { Aim, Throw }
 
-// A throw is saved with the rival's reply before either is shown, so a reload can't take it back.
-data Exchange { own: Throw, reply: Throw }
-data Record { bar: Bar, rival: Rival, rival_bar: Bar, exchanges: List<Exchange> = [] }
 data Saved { record: Record? = none, beaten: List<Rival> = [] }
-Exchange is Json
-Record is Json
 Saved is Json
-
-pub data Game { rival: Rival, contest: Contest }
 
 live saved = storage.slot("season", Saved {}, on.outside_change: catch_up())
 
@@ -30,7 +22,7 @@ var unseen = 0
 // The last inning that the player chose to walk on to.
 var reached_inning = 0
 
-pub live game: Game? = if @saved.value.record is some(record) { replay(record) } else { none }
+pub live game: Game? = if @saved.value.record is some(record) { record.replay() } else { none }
 pub live beaten = @saved.value.beaten
 
 live seen = max(0, (@game?.contest.shots.size else 0) - @unseen)
@@ -47,18 +39,6 @@ pub live may_throw = @game is not none and @unseen == 0 and not @is_reviewing
 pub live resting: List<Thrown> = shoes_between(@inning * shoes_per_inning, @seen)
 pub live latest_exchange: List<Thrown> = @resting[if @resting.size > 2 { 2 } else { 0 }..]
 pub live flying: Thrown? = if @unseen > 0 { shoes_between(@seen, @seen + 1).first() } else { none }
-
-fn replay(record: Record) -> Game? {
-  shoe = Shoe.forge(record.bar) catch _ { return none }
-  rival_shoe = Shoe.forge(record.rival_bar) catch _ { return none }
-  var contest = Contest(Entry { shoe, rival_shoe, rival_shake: record.rival.shake })
-  for exchange in record.exchanges {
-    contest.pitch(exchange.own)
-    contest.pitch(exchange.reply)
-  }
-
-  Game { rival: record.rival, contest }
-}
 
 fn shoes_between(first: Int, end: Int) -> List<Thrown> {
   contest = @game?.contest else return []

@@ -63,6 +63,7 @@ pub fn Contest.is_over(self) -> Bool {
 pub fn Contest.pitch(edit self, throw: Throw) {
   claim identical(@entry, old @entry)
   claim @throws == if old @is_over() { old @throws } else { old @throws + [throw] }
+  claim if old @is_over() { identical(self, old self) }
 
   if @is_over() { return }
   shot = @entry.shot(@shots.size, throw)
