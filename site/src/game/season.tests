@@ -1,0 +1,153 @@
+// These tests take up a saved match, so that they can begin at any inning. They work out each throw
+// for themselves, and compare it with what the page saves and draws.
+import test_tabs { BrowserTab, becomes_true, css, open_tab }
+import ../pit/controls { lie_text }
+import ../rules/coach
+import ../rules/patterns { Pattern }
+import ../rules/pitch { Pitch }
+import ../rules/shapes
+import ../rules/verdict { Shot }
+
+with test_tabs
+
+const next_move = "#next-move"
+
+// This lands by the left board, far too wide to score on any pitch.
+const wide = Throw { aim: Aim { distance: 492, line: -16 }, luck: 0 }
+
+// The player's league shoe against Marge with a half moon, after so many scoreless innings.
+fn tied_after(innings: Int) -> Record {
+  Record {
+    bar: Pattern.league.bar(),
+    rival: :marge,
+    rival_bar: Pattern.moon.bar(),
+    exchanges: List.filled(2 * innings, Exchange { own: wide, reply: wide }),
+  }
+}
+
+fn open_match(record: Record?) -> BrowserTab {
+  tab = open_tab("/")
+  tab.store(:local, "season", json.encode(Saved { record }))
+  tab.reload()
+  tab.set_frame_rate(4)
+  tab.click("Match")
+  tab
+}
+
+fn saved_record(tab: BrowserTab) -> Record {
+  stored = json.try_decode<Saved>(tab.stored(:local, "season") else "")
+  stored?.record else panic("no match is saved")
+}
+
+// Throws, waits for both shoes to rest, and returns what was saved.
+fn exchange(tab: BrowserTab) -> Exchange {
+  tab.click(css(next_move))
+  expect becomes_true(20s, () => tab.count(css(".flying")) == 0)
+  saved_record(tab).exchanges.last() else panic("no throw is saved")
+}
+
+fn numbers_in(tab: BrowserTab, selector: Str) -> List<F64> {
+  text = tab.attribute(css(selector), "transform") else panic("{selector} has no transform")
+  text.replace("(", " ").replace(")", " ").words().list().filter_map(word => word.to_float())
+}
+
+// `finish` is "steel" for the player's shoe, and "red" for the rival's.
+fn expect_drawn_at_rest(tab: BrowserTab, finish: Str, shot: Shot) {
+  (drawn, rest) = (numbers_in(tab, ".pit .resting .placed:has(.{finish})"), shot.flight.rest())
+  expect drawn[0].is_near(rest.place.x, 1e-3) and drawn[1].is_near(rest.place.y, 1e-3)
+  expect drawn[2].is_near(rest.angle.to_degrees(), 1e-2)
+}
+
+fn expect_stakes_of(tab: BrowserTab, venue: Pitch) {
+  expect tab.count(css(".pit .ground.{venue.ground.name}")) == 1
+  expect tab.count(css(".pit .stake")) == venue.stakes().size
+  for i, stake in venue.stakes().reversed() {
+    kind = if stake.counts { ":not(.guard)" } else { ".guard" }
+    expect numbers_in(tab, ".pit .stake{kind}:nth-last-child({i + 1})")
+      == [stake.place.x, stake.place.y, stake.radius]
+  }
+}
+
+fn row(tab: BrowserTab, index: Int) -> List<Text> {
+  tab.texts(css("tbody td"))[4 * index..4 * index + 4]
+}
+
+const route: List<Pitch> = [:backyard, :clay, :twins, :post, :hill, :gate, :backyard, :clay]
+
+test "every inning, even an extra one, is drawn, aimed and judged on its own pitch" {
+  set_time_limit(120s)
+  played = each(0..route.size)
+  (venue, tab) = (route[played], open_match(tied_after(played)))
+  if played > 0 { tab.click("On to {venue.title}") }
+
+  count = if played < 6 { "Inning {played + 1} of 6" } else { "Extra inning" }
+  expect tab.texts(css(".side h2")) == ["{venue.title} {count}"]
+  expect_stakes_of(tab, venue)
+
+  tab.type("Distance", "474")
+  tab.type("Turn", "435")
+  tab.type("Line", "1")
+  Exchange { own, reply } = exchange(tab)
+  expect own.aim == Aim { distance: 474, turn: 435, line: 1 }
+  expect reply.aim == coach.best_aim(Pattern.moon.shoe(), venue) and reply.luck != own.luck
+
+  yours = verdict.pitch_shoe(Pattern.league.shoe(), venue, own.release(1.0))
+  theirs = verdict.pitch_shoe(Pattern.moon.shoe(), venue, reply.release(1.2))
+  expect_drawn_at_rest(tab, "steel", yours)
+  expect_drawn_at_rest(tab, "red", theirs)
+  expect tab.texts(css(".report h3")) == [yours.fate.title, theirs.fate.title]
+  expect row(tab, played) == [venue.title, lie_text(yours.lie), lie_text(theirs.lie), ""]
+}
+
+test "a tie is settled by an extra inning, which counts in the totals" {
+  set_time_limit(120s)
+  tab = open_match(tied_after(6))
+  expect tab.texts(css(".pitcher b")) == ["0", "0"] and tab.count(css(".banner")) == 0
+  tab.click("On to Backyard")
+  tab.type("Distance", "492")
+  tab.type("Line", "-16")
+  for _ in 0..2 { _ = exchange(tab) }
+
+  [you, marge] = tab.texts(css(".pitcher b")) else { panic("there are two sides") }
+  expect you == "0" and marge != "0"
+  expect row(tab, 6)[3] == "0 – {marge}"
+  expect tab.texts(css(".banner h2")) == ["Marge wins, {marge} to 0"]
+  expect tab.texts(css(next_move)) == ["Shake hands"]
+}
+
+test "the rival who's chosen plays with their own shoe and their own hand" {
+  set_time_limit(120s)
+  (rival, shake) = each((Rival.pip, 1.5), (Rival.marge, 1.2), (Rival.smith, 0.9))
+  tab = open_match(none)
+  tab.click("Forge")
+  tab.click("Crook")
+  tab.click("Match")
+  tab.click("Play {rival.title}")
+  Exchange { own, reply } = exchange(tab)
+
+  rival_shoe = shapes.forged(rival.bar() else panic("only a friend has no shoe"))
+  yours = verdict.pitch_shoe(Pattern.crook.shoe(), :backyard, own.release(1.0))
+  expect_drawn_at_rest(tab, "steel", yours)
+  expect_drawn_at_rest(tab, "red", verdict.pitch_shoe(rival_shoe, :backyard, reply.release(shake)))
+}
+
+// Another tab saves this, and its message to this tab is still on the way.
+fn save_unheard(tab: BrowserTab, record: Record) {
+  tab.store(:local, "season", json.encode(Saved { record }), is_heard: false)
+}
+
+test "when two tabs throw at once, the later throw isn't played on a pitch it wasn't aimed for" {
+  first_shoes = Record { ..tied_after(0), exchanges: [Exchange { own: wide, reply: wide }] }
+  tab = open_match(first_shoes)
+  save_unheard(tab, tied_after(1))
+  tab.click("Throw your second shoe")
+  expect saved_record(tab) == tied_after(1) and tab.count(css(".flying")) == 0
+  expect tab.is_visible("On to Blue Clay")
+}
+
+test "when two tabs start a match at once, the first keeps its shoes" {
+  tab = open_match(none)
+  save_unheard(tab, tied_after(1))
+  tab.click("Play The Smith")
+  expect saved_record(tab) == tied_after(1) and tab.is_visible("On to Blue Clay")
+}
