@@ -34,10 +34,11 @@ fn open_match(record: Record?) -> BrowserTab {
   tab
 }
 
-fn saved_record(tab: BrowserTab) -> Record {
-  stored = json.try_decode<Saved>(tab.stored(:local, "season") else "")
-  stored?.record else panic("no match is saved")
+fn saved_in(tab: BrowserTab) -> Saved {
+  json.try_decode<Saved>(tab.stored(:local, "season") else "") else panic("nothing is saved")
 }
+
+fn saved_record(tab: BrowserTab) -> Record { saved_in(tab).record else panic("no match is saved") }
 
 // Throws, waits for both shoes to rest, and returns what was saved.
 fn exchange(tab: BrowserTab) -> Exchange {
@@ -96,6 +97,8 @@ test "every inning, even an extra one, is drawn, aimed and judged on its own pit
   expect_drawn_at_rest(tab, "steel", yours)
   expect_drawn_at_rest(tab, "red", theirs)
   expect tab.texts(css(".report h3")) == [yours.fate.title, theirs.fate.title]
+  expect tab.count(css(".report .stake")) == 2 * venue.stakes().size
+  expect tab.count(css(".report .ground.{venue.ground.name}")) == 2
   expect row(tab, played) == [venue.title, lie_text(yours.lie), lie_text(theirs.lie), ""]
 }
 
@@ -129,6 +132,23 @@ test "the rival who's chosen plays with their own shoe and their own hand" {
   yours = verdict.pitch_shoe(Pattern.crook.shoe(), :backyard, own.release(1.0))
   expect_drawn_at_rest(tab, "steel", yours)
   expect_drawn_at_rest(tab, "red", verdict.pitch_shoe(rival_shoe, :backyard, reply.release(shake)))
+}
+
+test "the rival's shoe isn't on the card until it rests" {
+  tab = open_match(tied_after(0))
+  tab.click("Throw your first shoe")
+  expect becomes_true(20s, () => tab.is_visible("Marge throws…"))
+  expect row(tab, 0)[1] != "" and row(tab, 0)[2] == ""
+}
+
+test "beating a friend earns no trophy, though the same throws earn one against Marge" {
+  set_time_limit(120s)
+  (rival, trophies) = each((Rival.friend, 0), (Rival.marge, 1))
+  near = Exchange { own: Throw { aim: Aim {}, luck: 0 }, reply: wide }
+  tab = open_match(Record { ..tied_after(0), rival, exchanges: List.filled(12, near) })
+  expect tab.count(css(".banner.won")) == 1
+  tab.click("Shake hands")
+  expect saved_in(tab).beaten == List.filled(trophies, rival)
 }
 
 // Another tab saves this, and its message to this tab is still on the way.

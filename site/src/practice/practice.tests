@@ -1,6 +1,7 @@
 import math { pi }
-import test_tabs { BrowserTab, css, open_tab, wait }
+import test_tabs { BrowserTab, becomes_true, css, open_tab, wait }
 import ../rules/geometry { Vector }
+import ../rules/patterns { Pattern }
 
 with test_tabs
 
@@ -73,26 +74,31 @@ fn passes_at(a: Vector, b: Vector) -> F64 {
   List.filled_by(401, i => a.mix(b, F64(i) / 400.0).length()).min() else 0.0
 }
 
-fn looks_like_ringer(joints: [Vector]) -> Bool {
+fn looks_like_ringer(joints: [Vector], radius: F64) -> Bool {
   turns = List.filled_by(
     31,
     i => joints[i].cross(joints[(i + 1) % 31]).atan2(joints[i].dot(joints[(i + 1) % 31])),
   )
-  turns.sum().abs() > pi and passes_at(joints[0], joints[30]) > 0.5
+  turns.sum().abs() > pi and passes_at(joints[0], joints[30]) > radius
 }
 
 test "each report agrees with the shoe that's drawn, and so does the count" {
+  set_time_limit(120s)
+  (name, radius, pattern) = each(("Backyard", 0.5, "Farrier"), ("Fence Post", 1.5, "Half moon"))
   tab = open_practice()
+  for step in ["Forge", pattern, "Practice", name] { tab.click(step) }
   var ringers = 0
   for _ in 0..14 {
     tab.click("Throw")
     wait(6s)
     joints = drawn_shoe(tab)
-    if looks_like_ringer(joints) {
+    if looks_like_ringer(joints, radius) {
       ringers += 1
       expect tab.count(css(".report.ringer")) == 1 and tab.count(css(".gap")) == 0
     } else {
-      gap = (List.filled_by(30, i => passes_at(joints[i], joints[i + 1])).min() else 0.0) - 0.8
+      gap = (List.filled_by(30, i => passes_at(joints[i], joints[i + 1])).min() else 0.0)
+        - 0.3
+        - radius
       shown = if gap < 0.05 { "touching" } else { "{gap.to_fixed(1)} in" }
       expect tab.texts(css(".gap")) == ["From the stake: {shown}"]
     }
@@ -100,6 +106,17 @@ test "each report agrees with the shoe that's drawn, and so does the count" {
 
   expect 2 <= ringers <= 12
   expect tab.texts(css(".count")) == ["{ringers} ringers from 14 throws"]
+}
+
+test "the iron is drawn as wide as it collides, and the judge's line runs from tip to tip" {
+  tab = open_practice()
+  tab.click("Throw")
+  wait(6s)
+  expect numbers_in(tab, ".pit .resting .edge", "stroke-width") == [0.6]
+  bar = numbers_in(tab, ".report .edge", "points")
+  expect numbers_in(tab, ".tip-line", "points") == [bar[0], bar[1], bar[60], bar[61]]
+  expect numbers_in(tab, ".report .placed:has(.tip-line)", "transform")
+    == numbers_in(tab, ".report .placed:has(.edge)", "transform")
 }
 
 test "a throw isn't reported until it rests, and one that's hurried along still counts once" {
@@ -148,4 +165,45 @@ test "the coach mends a hopeless aim" {
   tab.click("Ask the coach")
   tab.click("Throw 100")
   expect tab.count(css(".scattered.ringer")) > 40
+}
+
+test "a throw and a volley both take the chosen pitch's aim" {
+  tab = open_practice()
+  tab.click("Blue Clay")
+  tab.type("Line", "16")
+  tab.click("Throw")
+  wait(6s)
+  expect numbers_in(tab, ".pit .resting .placed:last-child", "transform")[1] > 5.0
+  tab.click("Throw 100")
+  expect tab.texts(css("h3")) == ["0 ringers in 100"]
+}
+
+test "a volley is thrown at the chosen pitch, and the coach aims for that one" {
+  tab = open_practice()
+  for step in ["Forge", "Lyre", "Practice", "Throw 100"] { tab.click(step) }
+  expect tab.count(css(".scattered.ringer")) > 0
+
+  // The lyre's neck is narrower than the post.
+  for step in ["Fence Post", "Throw 100"] { tab.click(step) }
+  expect tab.texts(css("h3")) == ["0 ringers in 100"]
+
+  for step in ["The Twins", "Ask the coach"] { tab.click(step) }
+  aim = coach.best_aim(Pattern.lyre.shoe(), :twins)
+  expect aim != coach.best_aim(Pattern.lyre.shoe(), :backyard)
+  expect [tab.value("Distance"), tab.value("Turn"), tab.value("Line")]
+    == ["{aim.distance}", "{aim.turn}", "{aim.line}"]
+}
+
+test "the hand strays no further in practice than the player's does in a match" {
+  set_time_limit(120s)
+  tab = open_practice()
+  tab.type("Distance", "462")
+  for _ in 0..30 {
+    tab.click("Throw")
+    expect becomes_true(5s, () => tab.count(css(".dust")) == 1)
+
+    // That's two and a half deviations, of 3 inches along and 0.943 across.
+    expect (numbers_in(tab, ".dust", "cx")[0] + 18.0).abs() < 7.51
+    expect numbers_in(tab, ".dust", "cy")[0].abs() < 2.36
+  }
 }

@@ -28,6 +28,13 @@ test "a hand strays by at most two and a half deviations, and a still one not at
   expect throw.release(0.0).landing == target
 }
 
+test "a hand that's half as shaky again strays half as far again" (throw: Throw) {
+  target = throw.aim.target()
+  (usual, shaky) = (throw.release(1.0).landing, throw.release(1.5).landing)
+  expect (shaky.place - target.place - (usual.place - target.place) * 1.5).length() < 1e-9
+  expect (shaky.angle - target.angle).is_near((usual.angle - target.angle) * 1.5, 1e-9)
+}
+
 test "more turn holds the line better, and the angle worse" {
   (slow, fast) = (Aim { turn: 90 }.spread(), Aim { turn: 810 }.spread())
   expect fast.place.y < slow.place.y and fast.angle > slow.angle
