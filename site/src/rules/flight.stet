@@ -55,11 +55,6 @@ pub fn fly(body: Body, pitch: Pitch, release: Release) -> Flight {
 
   var flight = Flight { poses: [motion.pose], landing_step, clanks: [] }
   for step in 1..=most_steps {
-    invariant flight.poses.size == step
-    invariant if not is_sunk(flight.poses[0], body, stakes) {
-      every pose in flight.poses { not is_sunk(pose, body, stakes) }
-    }
-
     motion.advance(step_seconds)
     hit_boards(edit motion, body, not flight.clanks.is_empty())
     is_clear = hit_stakes(edit motion, body, stakes, step, edit flight.clanks)

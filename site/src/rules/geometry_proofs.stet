@@ -32,11 +32,9 @@ proof fn ends_straddle(a: Point, b: Point, c: Point, d: Point, s: Int, t: Int, n
 
   claim straddles(side_of(c, a, b), side_of(d, a, b))
 
-  multiply_both_sides((c.x - a.x) * (n - t) + (d.x - a.x) * t, (b.x - a.x) * s, b.y - a.y)
-  multiply_both_sides((c.y - a.y) * (n - t) + (d.y - a.y) * t, (b.y - a.y) * s, b.x - a.x)
-
   // A weighted average of the two sides is zero, so they can't have the same sign.
   prove side_of(c, a, b) * (n - t) + side_of(d, a, b) * t == 0
+
   spec (one, other) = (side_of(c, a, b), side_of(d, a, b))
   mul_monotonic(min(one, other), one, n - t)
   mul_monotonic(one, max(one, other), n - t)
@@ -69,13 +67,8 @@ pub proof fn invents_no_touch(reach: Int, point: Point, a: Point, b: Point) {
   spec k = max(0, min(ux * px + uy * py, n))
   claim square(ux * k - px * n, uy * k - py * n) <= reach * reach * n * n
 
-  if ux * px + uy * py <= 0 {
-    mul_monotonic(square(px, py), reach * reach, n * n)
-  } else if ux * px + uy * py >= square(ux, uy) {
-    mul_monotonic(square(ux - px, uy - py), reach * reach, n * n)
-  } else {
-    foot_is_within(reach, ux, uy, px, py, k, n)
-  }
+  // That point is the nearer end, unless the foot of the perpendicular lies between the ends.
+  if 0 < ux * px + uy * py < square(ux, uy) { foot_is_within(reach, ux, uy, px, py, k, n) }
 }
 
 spec fn square(x: Int, y: Int) -> Int { x * x + y * y }
@@ -85,8 +78,6 @@ proof fn end_is_nearest(reach: Int, ux: Int, uy: Int, px: Int, py: Int, k: Int, 
   require n > 0, k >= 0, ux * px + uy * py <= 0, square(px, py) > reach * reach
 
   claim square(ux * k - px * n, uy * k - py * n) > reach * reach * n * n
-
-  prove square(ux * k, uy * k) >= 0
 }
 
 // No point on a line is nearer to p than the foot of the perpendicular is.
@@ -115,7 +106,6 @@ proof fn foot_is_within(reach: Int, ux: Int, uy: Int, px: Int, py: Int, k: Int, 
 
   prove ux * k - px * n == uy * across and uy * k - py * n == -ux * across
   prove square(uy * across, -ux * across) == across * across * n
-  mul_monotonic(across * across, reach * reach * n, n)
 }
 
 proof fn cross_is_at_most_product(ux: Int, uy: Int, dx: Int, dy: Int) {

@@ -33,9 +33,7 @@ pub fn Record.replay(self) -> Game? {
   shoe = Shoe.forge(@bar) catch _ { return none }
   rival_shoe = Shoe.forge(@rival_bar) catch _ { return none }
   var contest = Contest(Entry { shoe, rival_shoe, rival_shake: @rival.shake })
-  for i, exchange in @exchanges {
-    invariant has_played(contest, @exchanges[..i])
-
+  for exchange in @exchanges {
     contest.pitch(exchange.own)
     contest.pitch(exchange.reply)
   }

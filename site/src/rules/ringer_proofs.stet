@@ -89,6 +89,7 @@ proof fn slide_along(shoe: Shoe, p: Point, q: Point, crossed: Int, edges: Int) {
   }
 }
 
+// The same for one edge, from a to b, as the point slides from p to q.
 proof fn slide_past(p: Point, q: Point, a: Point, b: Point) {
   spec (sp, sq, sa, sb) = (side(p, a, b), side(q, a, b), side(a, p, q), side(b, p, q))
   spec change = crossing(p.y, a.y, b.y, sp)
@@ -98,16 +99,17 @@ proof fn slide_past(p: Point, q: Point, a: Point, b: Point) {
   claim if not segments_meet(p, q, a, b) { change == 0 }
   claim if cuts_across(p, q, a, b) { change.abs() == 1 }
 
+  // The place where the two lines meet is both a mix of p and q, and a mix of a and b.
   prove sp - sq == sb - sa
   prove sp * q.x - sq * p.x == sb * a.x - sa * b.x
   prove sp * q.y - sq * p.y == sb * a.y - sa * b.y
   heights_decide(p.y, q.y, a.y, b.y, sp, sq, sa, sb)
   if min(sp, sq) <= 0 <= max(sp, sq) and min(sa, sb) <= 0 <= max(sa, sb) and sp != sq {
     shared_mix_overlaps(p.x, q.x, a.x, b.x, sp.abs(), sa.abs(), (sp - sq).abs())
-    shared_mix_overlaps(p.y, q.y, a.y, b.y, sp.abs(), sa.abs(), (sp - sq).abs())
   }
 }
 
+// Given that mix, the four heights and the four sides leave only a few cases.
 proof fn heights_decide(p: Int, q: Int, a: Int, b: Int, sp: Int, sq: Int, sa: Int, sb: Int) {
   require sp - sq == sb - sa, sp * q - sq * p == sb * a - sa * b
   require if p == q and a == b { sp == sq }
