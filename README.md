@@ -35,6 +35,10 @@ The brief left these open, so they're choices:
 
 - Shoes lie on top of each other, and never knock one another about.
 - A shoe that's round both twin stakes is one ringer. The Gatekeeper's black stake scores nothing.
+- "Surrounds" means that the bar, closed by the line between its tips, winds round the stake's center.
+  So either bow of an S can be rung, and so can the eye of a spiral, or a curl that the line cuts off.
+- The opening is measured from tip to tip, even if the bar passes between them.
+- A shoe that jams on a stake gets no further onto it.
 - Misses are measured from the iron's edge to the stake's, to a tenth of an inch. Equal ones tie.
 - A hand strays a little at random. More turn holds the line better, and the angle worse.
 - The forge stays open during a match, but the match keeps the shoe that it began with.
@@ -42,40 +46,64 @@ The brief left these open, so they're choices:
 
 ## What's proved
 
-The claims are in site/src/rules. They cover calls that return, and not what the page draws.
+The claims are in site/src/rules. They cover calls that return, and not what the page draws, or what
+it passes to the rules.
 
-- However the bar is bent, it has 30 links, each within a thousandth of an inch of 0.6 inches.
-- No shoe's center line crosses itself, and every shoe's opening is within the limits. The test for a
-  crossing can't miss two links that share a point. Finding where the bar's thickness touches itself
-  is only tested. A bar is refused for nothing but those three reasons.
-- A throw is a ringer exactly when, at rest, the judge finds the shoe around a stake that counts with
-  the line between its tips clear. "Clear" holds for every point along that line. A shoe that lies
-  wholly above, below, left or right of the stake's center, as it was on the anvil, is never around
-  it. The rest of "around" is only tested, against a second method, and so is working out where the
-  stake is as seen from the shoe.
-- Ringers cancel one for one, and each that's left is worth 3. At most one side scores in an inning,
-  and never the one with fewer ringers. The order of a side's shoes makes no difference, and a better
-  shoe never costs its side points. Which misses earn their 1 point is only tested.
-- A match's shoes never change, and each of its shots is worked out from them. That each side gets
-  its own shoe, on the right pitch, is only tested, and so is saving a match and taking it up again.
-- A match is won exactly when six or more whole innings have been played and the totals differ, and
-  by the side with more. It takes no throws after that. Adding up the totals is only tested.
+- **The bar.** However it's bent, it has 30 links, each within a thousandth of an inch of 0.6 inches.
+- **Inspection.** No shoe's center line crosses itself, none of its joints comes within 0.6 inches of
+  a link that's three or more links away, and its opening is within the limits. A bar is refused for
+  nothing but those three reasons. The test for a crossing can't miss two links that share a point,
+  and the one for nearness is exact. It's only tested that a crossing is never imagined, that
+  measuring from the joints covers the whole bar, and that a refusal names the right reason.
+- **A ringer.** A throw is a ringer exactly when, at rest, the shoe surrounds a stake that counts, and
+  every point on the line between its tips clears that stake at its own thickness. Its report never
+  says otherwise. Working out where the stake is as seen from the shoe, to a thousandth of an inch,
+  is only tested, and so is measuring a miss.
+- **"Surrounds",** for every legal shape. A stake that's wholly above, below, left or right of the
+  shoe isn't surrounded. Sliding it never changes that ruling unless its center meets the bar's center
+  line or the line between the tips, and sliding it in across just one of those makes it surrounded.
+  Past a second crossing, as in a spiral, the ruling is a count of crossings that's tested against a
+  second method.
+- **An inning** scores exactly as rule 4 says. Also, at most one side scores, and never the one with
+  fewer ringers. The order of a side's shoes makes no difference, and a better shoe never costs its
+  side points.
+- **A match's** shoes never change. The sides take turns, each with its own shoe and hand, and the
+  pitches come round in order, in extra innings too. The card holds each shot's lie, and a total is
+  the sum of the side's finished innings.
+- **The winner.** A match is won exactly when six or more whole innings have been played and the
+  totals differ, and by the side with more. It takes no throws after that.
+- **A saved match** is taken up with the shoes that were entered, its rival's own hand, and all of
+  its throws in order, up to a win. It's set aside only if a bar fails inspection. Writing it to
+  storage and reading it back is only tested.
+- **A shoe that starts clear of the stakes** is never more than a hundredth of an inch into one at
+  any step of its flight, by the physics' own measure. That holds because a step that would sink it is
+  taken back. The measure, and that a throw starts clear, are only tested.
+
+It's checked at run time, and not proved, that no number overflows and every length is finite.
 
 ## What's only tested
 
 - **The physics.** The shoe is a flat rigid body, seen from above. Each link drags on the ground, and
-  blows act about the real balance point. Tests compare skids and balance with sums done by hand, and
-  check that generated shoes stop inside the boards without sinking into a stake. The speeds and the
-  bounce were tuned for play, and not measured from real shoes.
-- **Bending, the coach and links.** The coach finds a good aim, and not always the best.
+  blows act about the real balance point. Tests compare skids and balance with sums done by hand.
+  They throw generated shoes of any legal shape, and send funnels and narrow necks straight onto each
+  stake, and check that those stop inside the boards without sinking in. A shoe moves about 0.4 inches
+  in a step, so a stake can slip through a neck that's a little too narrow. The most seen in two
+  million throws was 0.06 inches, and a test checks that a tenth stops it. The speeds and the bounce
+  were tuned for play, and not measured from real shoes.
+- **The judge's measurements.** Generated shoes are laid out in the pit and judged again, by angles.
+- **How a hand strays, bending, the coach and links.** The coach finds a good aim, and not always the
+  best.
 - **The page.** Tests drag, aim and play whole matches, with interrupted gestures, reloads, two tabs
-  and a phone's screen. They judge the drawn shoe afresh, and rescore the card from its words.
+  at once and a phone's screen. They judge the drawn shoe afresh, and rescore the card from its words.
+  On each pitch, and in extra innings, they check the stakes that are drawn, the aims that are saved,
+  and where both shoes rest.
 
 Nothing tests how it sounds.
 
 ## The code
 
-site/src/rules has no state or views. forge, practice and game are the three rooms, pit draws a pitch
+site/src/rules has no state or views, and its shapes.tests makes odd shoes for the other tests.
+forge, practice and game are the three rooms, pit draws a pitch
 and plays a throw for the last two, and parts draws the iron.
 
 It uses Stet's look, icons, tabs, dialogs, toasts, shortcuts, extra/undo and extra/data_table. It
