@@ -61,9 +61,9 @@ it passes to the rules.
   is only tested, and so is measuring a miss.
 - **"Surrounds",** for every legal shape. A stake that's wholly above, below, left or right of the
   shoe isn't surrounded. Sliding it never changes that ruling unless its center meets the bar's center
-  line or the line between the tips, and sliding it in across just one of those makes it surrounded.
-  Past a second crossing, as in a spiral, the ruling is a count of crossings that's tested against a
-  second method.
+  line or the line between the tips. If it isn't surrounded, sliding it clean across one link, or
+  across that line, makes it so. Past a second crossing, as in a spiral, the ruling is a count of
+  crossings that's tested against a second method.
 - **An inning** scores exactly as rule 4 says. Also, at most one side scores, and never the one with
   fewer ringers. The order of a side's shoes makes no difference, and a better shoe never costs its
   side points.
@@ -103,8 +103,8 @@ Nothing tests how it sounds.
 ## The code
 
 site/src/rules has no state or views, and its shapes.tests makes odd shoes for the other tests.
-forge, practice and game are the three rooms, pit draws a pitch
-and plays a throw for the last two, and parts draws the iron.
+forge, practice and game are the three rooms, pit draws a pitch and plays a throw for the last two,
+and parts draws the iron.
 
 It uses Stet's look, icons, tabs, dialogs, toasts, shortcuts, extra/undo and extra/data_table. It
 leaves out tooltips, since everything is explained on the page. The forge's results are buttons with
