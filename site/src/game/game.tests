@@ -184,3 +184,15 @@ test "conceding asks first" {
   tab.click("Play The Smith")
   expect tab.count(css(".flying")) == 0 and tab.is_visible("Throw your first shoe")
 }
+
+test "a question about conceding that's left open doesn't end another tab's next match" {
+  first = start_match("Marge")
+  first.click("Concede the match")
+  second = open_match()
+  for step in ["Concede the match", "Concede", "Play The Smith"] { second.click(step) }
+  exchange(second)
+
+  first.click("Concede")
+  wait(1s)
+  expect second.is_visible("Throw your second shoe") and first.is_visible("Throw your second shoe")
+}
