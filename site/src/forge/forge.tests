@@ -103,3 +103,20 @@ test "a crossed bar that's put into storage never becomes the shoe" {
   tab.store(:local, "shoe", "\{\"bar\":\{\"left\":{arm},\"right\":{arm}}}")
   expect opening(tab) == ["3.5 in"] and tab.is_disabled("Undo")
 }
+
+test "no control loses a shoe that another tab has just saved" {
+  tab = open_tab("/")
+  tab.click("Crook")
+  (crook, saved) = (outline(tab), tab.stored(:local, "shoe"))
+  for step in ["Lyre", "Crab", "Undo"] { tab.click(step) }
+
+  tab.store(:local, "shoe", saved, is_heard: false)
+  match each("Mirror", "League", "Undo", "Redo", "The right tip") {
+    "The right tip" => tab.press_in("The right tip", "right")
+    button => tab.click(button)
+  }
+
+  // It's either on the anvil, or one step back.
+  if outline(tab) != crook { tab.press("ctrl+z") }
+  expect outline(tab) == crook
+}

@@ -171,3 +171,26 @@ test "when two tabs start a match at once, the first keeps its shoes" {
   tab.click("Play The Smith")
   expect saved_record(tab) == tied_after(1) and tab.is_visible("On to Blue Clay")
 }
+
+test "no button overwrites a match that the player hasn't seen" {
+  set_time_limit(120s)
+  near = Exchange { own: Throw { aim: Aim {}, luck: 0 }, reply: wide }
+  (shown, presses): (Record?, List<Text>) = each(
+    (none, ["Play The Smith"]),
+    (some(tied_after(0)), ["Throw your first shoe"]),
+    (some(tied_after(0)), ["Concede the match", "Concede"]),
+    (some(tied_after(1)), ["On to Blue Clay", "Throw your first shoe"]),
+    (some(Record { ..tied_after(0), exchanges: List.filled(12, near) }), ["Shake hands"]),
+  )
+
+  // Before the last press, another tab plays on, or begins a match with somebody else.
+  newer = each(tied_after(2), Record { ..tied_after(0), rival: :pip })
+  tab = open_match(shown)
+  for i, press in presses {
+    if i == presses.size - 1 { save_unheard(tab, newer) }
+    tab.click(press)
+  }
+
+  expect saved_record(tab) == newer
+  expect tab.texts(css(".pitcher.rival span")) == [newer.rival.title]
+}
