@@ -54,10 +54,12 @@ pub fn nudge(grip: Grip, by: Vector) {
 
 pub fn start_from(bar: Bar) { reshape(bar, bar.left == bar.right) }
 
-pub fn set_mirrored(is_mirrored: Bool) { @saved.set(Saved { bar: @shoe.bar, is_mirrored }) }
+pub fn set_mirrored(is_mirrored: Bool) { @saved.change(it => it.is_mirrored = is_mirrored) }
 
 // Every new shape comes through here, and one with a flaw leaves the shoe as it was.
 fn reshape(bar: Bar, is_mirrored: Bool) {
+  // What's replaced may be another tab's shoe, and Undo has to bring that one back.
+  @saved.read_again()
   @pull = none
   @refusal = shoe.flaw_of(bar)
   if @refusal is not none or bar == @shoe.bar { return }
@@ -67,11 +69,13 @@ fn reshape(bar: Bar, is_mirrored: Bool) {
 }
 
 pub fn undo() {
+  @saved.read_again()
   var version = copy @saved.value
   if @history.undo(edit version) { restore(version) }
 }
 
 pub fn redo() {
+  @saved.read_again()
   var version = copy @saved.value
   if @history.redo(edit version) { restore(version) }
 }

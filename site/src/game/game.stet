@@ -1,5 +1,6 @@
 // A match against a rival.
 import widgets/dialog
+import widgets/toasts
 import ../forge/workshop
 import ../parts/iron { Thumbnail }
 import ../pit/controls { AimSliders, Report }
@@ -51,13 +52,16 @@ view Court(game: Game) {
 
 fn concede() {
   detail = "The score will be lost, and you'll be free to enter another shoe."
-  if await dialog.confirm(
+  asked_about = copy season.saved_match
+  is_sure = await dialog.confirm(
     "Concede this match?",
     detail: detail,
     accept: "Concede",
     is_destructive: true,
-  ) {
-    season.leave()
+  )
+
+  if is_sure and not season.leave(asked_about) {
+    toasts.show("The match changed in another tab, so nothing was conceded.")
   }
 }
 
@@ -134,7 +138,7 @@ view NextMove(game: Game) {
 
 fn move_on() {
   if season.card.winner() is not none {
-    season.leave()
+    _ = season.leave(copy season.saved_match)
   } else if season.is_reviewing {
     season.walk_on()
   } else {

@@ -195,4 +195,5 @@ test "a question about conceding that's left open doesn't end another tab's next
   first.click("Concede")
   wait(1s)
   expect second.is_visible("Throw your second shoe") and first.is_visible("Throw your second shoe")
+  expect first.is_visible("The match changed in another tab, so nothing was conceded.")
 }

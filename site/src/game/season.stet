@@ -22,7 +22,8 @@ var unseen = 0
 // The last inning that the player chose to walk on to.
 var reached_inning = 0
 
-pub live game: Game? = if @saved.value.record is some(record) { record.replay() } else { none }
+pub live saved_match = @saved.value.record
+pub live game: Game? = if @saved_match is some(record) { record.replay() } else { none }
 pub live beaten = @saved.value.beaten
 
 live seen = max(0, (@game?.contest.shots.size else 0) - @unseen)
@@ -49,13 +50,21 @@ fn shoes_between(first: Int, end: Int) -> List<Thrown> {
   })
 }
 
+// Every save comes through here. The player chose it with `shown` on the screen, so if another tab
+// has changed the match since, nothing is saved and this returns false.
+fn replace_match(shown: Record?, record: Record?, trophy: Rival? = none) -> Bool {
+  @saved.change(it => {
+    if it.record != shown { return false }
+    it.record = record
+    if trophy is some(rival) and not it.beaten.has(rival) { it.beaten.push(rival) }
+    true
+  })
+}
+
+// This also replaces a record that can't be played.
 pub fn start(shoe: Shoe, rival: Rival, rival_bar: Bar) {
   if @game is not none { return }
-
-  // This replaces a record that can't be played, but not a match that another tab has just begun.
-  (record, expected) = (Record { bar: shoe.bar, rival, rival_bar }, copy @saved.value.record)
-  @saved.change(it => if it.record == expected { it.record = record })
-  catch_up()
+  if replace_match(copy @saved_match, Record { bar: shoe.bar, rival, rival_bar }) { catch_up() }
 }
 
 fn with_luck(aim: Aim) -> Throw { Throw { aim, luck: Random.below(throw.kinds_of_luck) } }
@@ -64,16 +73,10 @@ pub fn throw_shoe() {
   if not @may_throw { return }
   contest = @game?.contest else return
   exchange = Exchange { own: with_luck(aim_on(@pitch)), reply: with_luck(contest.rival_aim()) }
-
-  // If another tab has played on meanwhile, this throw was aimed for a turn that has gone.
-  expected = copy @saved.value.record
-  was_saved = @saved.change(it => {
-    if it.record != expected { return false }
-    if edit it.record is some(record) { record.exchanges.push(exchange) }
-    true
-  })
-
-  if was_saved { @unseen = 2 }
+  shown = copy @saved_match else return
+  if replace_match(shown, Record { ..shown, exchanges: shown.exchanges + [exchange] }) {
+    @unseen = 2
+  }
 }
 
 pub fn see_shoe_rest() { @unseen = max(0, @unseen - 1) }
@@ -82,19 +85,14 @@ pub fn walk_on() {
   if @is_reviewing and @card.winner() is none { @reached_inning = @card.innings().size }
 }
 
-// Ends the match, whether it's finished or given up.
-pub fn leave() {
-  loser: Rival? = if @card.winner() == some(:player) { @game?.rival } else { none }
-  @saved.change(it => {
-    it.record = none
-
-    // There's no trophy for a friend, since each link may hold a different shoe.
-    if loser is some(rival) and rival != :friend and not it.beaten.has(rival) {
-      it.beaten.push(rival)
-    }
-  })
-
-  catch_up()
+// Ends the match that was shown, whether it's finished or given up. Returns false, and ends
+// nothing, if another tab has changed it since.
+pub fn leave(shown: Record?) -> Bool {
+  // There's no trophy for a friend, since each link may hold a different shoe.
+  earns_trophy = @card.winner() == some(:player) and shown?.rival != some(:friend)
+  has_left = replace_match(shown, none, trophy: if earns_trophy { shown?.rival } else { none })
+  if has_left { catch_up() }
+  has_left
 }
 
 fn catch_up() { (@unseen, @reached_inning) = (0, 0) }
