@@ -197,3 +197,9 @@ test "a question about conceding that's left open doesn't end another tab's next
   expect second.is_visible("Throw your second shoe") and first.is_visible("Throw your second shoe")
   expect first.is_visible("The match changed in another tab, so nothing was conceded.")
 }
+
+test "a double click on a rival keeps the aim that was practiced" {
+  tab = open_match()
+  tab.double_click("Play Cousin Pip")
+  expect tab.texts(css(".slider b")) == ["39 ft 2 in", "1.25 turns", "Straight"]
+}
