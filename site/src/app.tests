@@ -1,4 +1,4 @@
-import test_tabs { css, open_tab, wait }
+import test_tabs { becomes_true, css, open_tab, wait }
 
 with test_tabs
 
@@ -68,4 +68,36 @@ test "nothing that's pressed at random breaks the page" {
   tab.click(each("Forge", "Practice", "Match"))
   tab.run_random_steps(60)
   wait(1s)
+}
+
+// What's saved and which room is showing, after the steps and a click or two on the button.
+fn outcome(size: (Int, Int), steps: [Text], button: Str, is_double: Bool) -> List<Text?> {
+  tab = open_tab("/", browser: "{is_double}")
+  tab.resize(size.0, size.1)
+  tab.set_frame_rate(30)
+  for step in steps { tab.click(step) }
+  expect becomes_true(5s, () => tab.is_enabled(button))
+  if is_double { tab.double_click(button) } else { tab.click(button) }
+
+  room = tab.texts(css("[role=tab][aria-selected=true]")).first().map(title => copy title)
+  saved = ["aims", "shoe", "season"].map(key => tab.stored(:local, key))
+  tab.close()
+  saved + [room]
+}
+
+test "a double click on a button that makes way for something else does only what one click does" {
+  set_time_limit(120s)
+  (steps, button): (List<Text>, Text) = each(
+    ([], "Play a match"),
+    ([], css(".trial:nth-child(1)")),
+    (["Match"], "Back to the forge"),
+    (["Match"], "Play Marge"),
+    (["Match"], "Play The Smith"),
+    (["Practice", "Rules"], "Close"),
+    (["Match", "Play Marge", "Concede the match"], "Cancel"),
+    (["Match", "Play Marge", "Concede the match"], "Concede"),
+  )
+
+  size = each((1280, 800), (900, 1100), (390, 800))
+  expect outcome(size, steps, button, true) == outcome(size, steps, button, false)
 }
