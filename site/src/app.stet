@@ -6,6 +6,8 @@ import widgets/toasts
 import ./forge/forge { Forge }
 import ./forge/workshop
 import ./game/game { Match }
+import ./game/season
+import ./parts/shield
 import ./pit/sound { SoundButton }
 import ./practice/practice { Practice }
 import ./rooms { Room }
@@ -51,16 +53,20 @@ view Page() {
       </div>
     </header>
     <main>
-      <tabs.Panel id="rooms">
-        match rooms.current {
-          :forge => <Forge/>
-          :practice => <Practice/>
-          :game => <Match/>
-        }
-      </tabs.Panel>
+      <shield.Scene scene="{rooms.current.name} {season.game is none}">
+        <tabs.Panel id="rooms">
+          match rooms.current {
+            :forge => <Forge/>
+            :practice => <Practice/>
+            :game => <Match/>
+          }
+        </tabs.Panel>
+      </shield.Scene>
     </main>
-    if @is_reading_rules { <Rulebook on.close={@is_reading_rules = false}/> }
-    <dialog.ConfirmDialog/>
+    <shield.Dialogs>
+      if @is_reading_rules { <Rulebook on.close={@is_reading_rules = false}/> }
+      <dialog.ConfirmDialog/>
+    </shield.Dialogs>
     <toasts.ToastList/>
   </div>
 }
