@@ -207,3 +207,13 @@ test "the hand strays no further in practice than the player's does in a match" 
     expect numbers_in(tab, ".dust", "cy")[0].abs() < 2.36
   }
 }
+
+test "a second finger on the pit doesn't take the aim from the first" {
+  tab = open_practice()
+  tab.finger_down(css(".pit"), -10.0, 0.0)
+  tab.finger_down(css(".pit"), 15.0, 14.0, finger: 2)
+  tab.finger_up(finger: 2)
+  tab.finger_move(css(".pit"), -12.0, 1.0)
+  tab.finger_up()
+  expect settings(tab) == ["39 ft 0 in", "1.25 turns", "1.0 in right"]
+}
