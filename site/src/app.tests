@@ -101,3 +101,36 @@ test "a double click on a button that makes way for something else does only wha
   size = each((1280, 800), (900, 1100), (390, 800))
   expect outcome(size, steps, button, true) == outcome(size, steps, button, false)
 }
+
+test "whatever a second finger does, a drag ends as it would have without it" {
+  set_time_limit(120s)
+  (room, key, drawing, from, to) = each(
+    ("Forge", "shoe", css(".anvil"), (2.03, -7.25), (1.3, -6.65)),
+    ("Practice", "aims", css(".pit"), (-10.0, 0.0), (-14.0, 3.0)),
+    ("Practice", "aims", css(".pit"), (-3.0, 0.0), (-10.0, 7.0)),
+  )
+
+  lifts_first = each(true, false)
+  var outcomes = List<Text?>()
+  for fingers in 1..=2 {
+    tab = open_tab("/", browser: "{fingers}")
+    tab.click(room)
+    tab.finger_down(drawing, from.0, from.1)
+    if fingers == 2 {
+      tab.finger_down(drawing, -2.03, -7.25, finger: 2)
+      tab.finger_move(drawing, -3.0, -5.0, finger: 2)
+      if lifts_first { tab.finger_up(finger: 2) }
+    }
+
+    tab.finger_move(drawing, to.0, to.1)
+    tab.finger_up()
+    if fingers == 2 and not lifts_first {
+      tab.finger_move(drawing, -4.0, -4.0, finger: 2)
+      tab.finger_up(finger: 2)
+    }
+
+    outcomes.push(tab.stored(:local, key))
+  }
+
+  expect outcomes[0] is not none and outcomes[1] == outcomes[0]
+}
