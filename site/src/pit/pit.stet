@@ -38,7 +38,7 @@ pub view Pit(
   var pointer = 0
 
   fn press(event: PointerEvent) {
-    if aimed is none or event.button != 0 { return }
+    if aimed is none or event.button != 0 or @drag is not none { return }
     @pointer = event.id
     (place, target) = (place_of(event), aim_on(pitch).target())
     @drag = if (target.to_pit(knob_arm) - place).length() < knob_reach {
@@ -60,6 +60,10 @@ pub view Pit(
     }
   }
 
+  fn let_go(event: PointerEvent) {
+    if event.id == @pointer { @drag = none }
+  }
+
   <svg
     class="pit"
     class.aiming={aimed is not none}
@@ -68,8 +72,8 @@ pub view Pit(
     aria-label="{pitch.title}, seen from above"
     on.pointerdown={press(event)}
     on.pointermove={follow(event)}
-    on.pointerup={@drag = none}
-    on.pointercancel={@drag = none}
+    on.pointerup={let_go(event)}
+    on.pointercancel={let_go(event)}
   >
     <g class="camera" class.close={flying.map(deserves_close_up) else false}>
       <Ground pitch={pitch}/>
