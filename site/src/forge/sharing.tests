@@ -1,4 +1,5 @@
 import test_tabs { css, open_tab }
+import ../rules/patterns { Pattern }
 
 with test_tabs
 
@@ -31,4 +32,17 @@ test "a link to a crossed or damaged shoe is refused" {
   expect tab.has_text(css(".alert"), "The shoe in that link was refused.")
   tab.click("Match")
   expect tab.count(css(".rival")) == 3
+}
+
+const waiting =
+  "The shoe in your link isn't in this match. Finish or concede this one to play against it."
+
+fn link_to(pattern: Pattern) -> Text { "/?shoe={stamp.write(pattern.bar())}" }
+
+test "a second friend's link says that the match on show is still the first friend's" {
+  tab = open_tab(link_to(:crook))
+  for step in ["Play against it", "Play your friend"] { tab.click(step) }
+  tab.visit(link_to(:crab))
+  tab.click("Play against it")
+  expect tab.is_visible(waiting)
 }
