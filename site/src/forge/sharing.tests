@@ -46,3 +46,18 @@ test "a second friend's link says that the match on show is still the first frie
   tab.click("Play against it")
   expect tab.is_visible(waiting)
 }
+
+test "a match is either against the link's shoe, or says that it isn't" {
+  set_time_limit(120s)
+  tab = open_tab(link_to(:crook))
+  for step in ["Match", each("Play your friend", "Play Marge")] { tab.click(step) }
+
+  tab.visit(link_to(each(Pattern.crook, Pattern.crab)))
+  sent = tab.attribute(css(".delivery .edge"), "points")
+  tab.click("Play against it")
+  expect tab.is_visible(waiting) == (tab.attribute(css(".pitcher.rival .edge"), "points") != sent)
+
+  for step in ["Concede the match", "Concede", "Play your friend"] { tab.click(step) }
+  expect tab.attribute(css(".pitcher.rival .edge"), "points") == sent
+    and not tab.is_visible(waiting)
+}
