@@ -1,6 +1,7 @@
 // A match against a rival.
 import widgets/dialog
 import widgets/toasts
+import ../forge/sharing
 import ../forge/workshop
 import ../parts/iron { Thumbnail }
 import ../pit/controls { AimSliders, Report }
@@ -33,6 +34,11 @@ view Court(game: Game) {
       if season.card.winner() is some(winner) { <Banner winner={winner} game={game}/> }
     </section>
     <div class="side">
+      if sharing.friends_shoe is some(sent) and sent.bar != game.contest.entry.rival_shoe.bar {
+        <p class="alert">
+          "The shoe in your link isn't in this match. Finish or concede this one to play against it."
+        </p>
+      }
       <Scoreboard game={game}/>
       <Turn game={game}/>
       <div class="panel reports" class.idle={season.resting.is_empty()} role="status">
