@@ -120,3 +120,14 @@ test "no control loses a shoe that another tab has just saved" {
   if outline(tab) != crook { tab.press("ctrl+z") }
   expect outline(tab) == crook
 }
+
+test "an opening that's just too narrow isn't shown as 1.2 inches" {
+  tab = open_tab("/")
+  pull_tip_to(tab, 0.95, -6.8)
+  for step in 1..20 {
+    if tab.has_text(css(".advice"), "under 1.2 inches") { break }
+    point_at(tab, 0.95 - F64(step) / 100.0, -6.8)
+  }
+
+  expect tab.has_text(css(".advice"), "under 1.2 inches") and opening(tab) == ["1.1 in"]
+}
