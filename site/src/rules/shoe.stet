@@ -105,3 +105,13 @@ pub fn opening_of(joints: [Point]) -> F64 {
   span = (joints[link_count].in_inches() - joints[0].in_inches()).length()
   max(0.0, span - geometry.inches(bar_width))
 }
+
+// The opening as the player reads it, in tenths of an inch.
+pub fn shown_opening(joints: [Point]) -> Int {
+  require joints.size == link_count + 1
+
+  // It reads from 1.2 to 6.0 exactly when it's allowed.
+  claim (12 <= result <= 60) == has_opening(joints)
+
+  (opening_of(joints) * 10.0).round().to_int_clamped(low: 0)
+}
