@@ -50,14 +50,18 @@ pub fn Shoe.forge(bar: Bar) -> Shoe fails Flaw {
 
   joints = bar.joints()
   if find_crossing(joints) is not none { fail Flaw.crosses_itself }
-
-  span = squared_distance(joints[0], joints[link_count])
-  (least, most) = (narrowest_opening + bar_width, widest_opening + bar_width)
-  if span < least * least { fail Flaw.too_narrow }
-  if span > most * most { fail Flaw.too_wide }
+  if opening_flaw(joints) is some(flaw) { fail flaw }
   if find_touch(joints) is not none { fail Flaw.touches_itself }
 
   Shoe { bar, joints }
+}
+
+fn opening_flaw(joints: [Point]) -> Flaw? {
+  span = squared_distance(joints[0], joints[link_count])
+  (least, most) = (narrowest_opening + bar_width, widest_opening + bar_width)
+  if span < least * least { return :too_narrow }
+  if span > most * most { return :too_wide }
+  none
 }
 
 pub fn flaw_of(bar: Bar) -> Flaw? {
@@ -106,12 +110,16 @@ pub fn opening_of(joints: [Point]) -> F64 {
   max(0.0, span - geometry.inches(bar_width))
 }
 
-// The opening as the player reads it, in tenths of an inch.
+// The opening as the player reads it, in tenths of an inch. One that's refused is never rounded
+// onto a limit.
 pub fn shown_opening(joints: [Point]) -> Int {
   require joints.size == link_count + 1
 
   // It reads from 1.2 to 6.0 exactly when it's allowed.
   claim (12 <= result <= 60) == has_opening(joints)
 
-  (opening_of(joints) * 10.0).round().to_int_clamped(low: 0)
+  tenths = (opening_of(joints) * 10.0).round().to_int_clamped(low: 0)
+  (least, most) = (narrowest_opening / 100, widest_opening / 100)
+  flaw = opening_flaw(joints) else return tenths.clamp(least, most)
+  if flaw == :too_narrow { min(tenths, least - 1) } else { max(tenths, most + 1) }
 }

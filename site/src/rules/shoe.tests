@@ -77,3 +77,9 @@ test "a tip may come to within a hair of the bar, but not a hundredth of an inch
 fn curled_to(last: bar.Bend) -> Bar {
   Bar { ..Pattern.farrier.bar(), right: [10, 20, 20, 20, 0, 0, 0, 0, 40, 40, 40, 40, 40, 40, last] }
 }
+
+test "the opening that's shown is never more than a tenth of an inch out" (seed: Int) {
+  var rng = random.new(seed)
+  joints = any_bar(edit rng).joints()
+  expect F64(shown_opening(joints)).is_near(opening_of(joints) * 10.0, 1.0)
+}
