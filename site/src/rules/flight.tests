@@ -202,3 +202,24 @@ test "a stake gets through a neck that's a tenth of an inch wider than it, and n
   expect passes_through(stake_width + 100, pitch) > 10
   expect passes_through(stake_width - 100, pitch) == 0
 }
+
+// The proof covers each step alone, so it would let a stake jump across the bar between two.
+test "a stake never passes through the bar" (seed: Int) {
+  shoe = any_shoe(seed)
+  body = Body(shoe.joints)
+  var rng = random.new(seed)
+  for pitch in Pitch.all {
+    // A long throw meets the stakes at full speed.
+    aim = Aim { distance: 492, turn: 5 * rng.below(181), line: rng.between(-6, 6) }
+    poses = fly(body, pitch, Throw { aim, luck: seed }.release(1.0)).poses
+    for stake in pitch.stakes() {
+      path = poses.map(pose => geometry.nearest_point(pose.to_shoe(stake.place) + body.balance))
+      for step in 1..path.size {
+        for link in 0..30 {
+          (start, end) = (shoe.joints[link], shoe.joints[link + 1])
+          expect not geometry.segments_meet(path[step - 1], path[step], start, end)
+        }
+      }
+    }
+  }
+}
