@@ -19,6 +19,18 @@ The shoe, the aims and the match are kept in the browser. To run it, with Node 2
     stet test           # runs the tests, some of them in Chromium
     stet prove          # proves the claims
 
+## Questions for the owner
+
+- **Should a shoe that's been replaced outlast a reload?** Only one shoe is kept. Choosing a pattern or
+  a friend's shoe replaces it without asking, and Undo brings it back only until the page is reloaded,
+  or another tab changes the forge. The alternative is a shelf of saved shoes, or an Undo that's saved.
+- **Should an S be a legal shoe?** Today either bow can be rung, and the opening is measured across
+  both. The coach looks for just one opening, so the forge can rate an S far too low. It gave one 21
+  ringers in 100 on clay, where another aim gets 70. The alternatives are to refuse a bar that crosses
+  the line between its tips, or to have the coach try every turn, which is slower.
+- **May a stake squeeze through a neck that's up to 0.06 inches too narrow?** It's rare, but it can
+  make a ringer. Finer steps would narrow that, slow the forge's trials, and rescore saved matches.
+
 ## The rules
 
 1. The bar is always 18 inches long.
@@ -43,6 +55,8 @@ The brief left these open, so they're choices:
 - A hand strays a little at random. More turn holds the line better, and the angle worse.
 - The forge stays open during a match, but the match keeps the shoe that it began with.
 - A throw is saved as it's released, so reloading doesn't take it back.
+- There's one match at a time, which all tabs share. A throw or a concession does nothing if another
+  tab has changed the match first. A friend's link waits until the match is over, and the page says so.
 
 ## What's proved
 
@@ -55,6 +69,8 @@ it passes to the rules.
   nothing but those three reasons. The test for a crossing can't miss two links that share a point,
   and the one for nearness is exact. It's only tested that a crossing is never imagined, that
   measuring from the joints covers the whole bar, and that a refusal names the right reason.
+- **The opening** reads from 1.2 to 6.0 inches exactly when it's within the limits. That the figure is
+  otherwise right, to a tenth, is only tested.
 - **A ringer.** A throw is a ringer exactly when, at rest, the shoe surrounds a stake that counts, and
   every point on the line between its tips clears that stake at its own thickness. Its report never
   says otherwise. Working out where the stake is as seen from the shoe, to a thousandth of an inch,
@@ -77,7 +93,8 @@ it passes to the rules.
   storage and reading it back is only tested.
 - **A shoe that starts clear of the stakes** is never more than a hundredth of an inch into one at
   any step of its flight, by the physics' own measure. That holds because a step that would sink it is
-  taken back. The measure, and that a throw starts clear, are only tested.
+  taken back. The measure is only tested, and so is that a throw starts clear, that it bounces, and
+  that a stake doesn't jump across the bar between two steps.
 
 It's checked at run time, and not proved, that no number overflows and every length is finite.
 
@@ -87,16 +104,16 @@ It's checked at run time, and not proved, that no number overflows and every len
   blows act about the real balance point. Tests compare skids and balance with sums done by hand.
   They throw generated shoes of any legal shape, and send funnels and narrow necks straight onto each
   stake, and check that those stop inside the boards without sinking in. A shoe moves about 0.4 inches
-  in a step, so a stake can slip through a neck that's a little too narrow. The most seen in two
-  million throws was 0.06 inches, and a test checks that a tenth stops it. The speeds and the bounce
-  were tuned for play, and not measured from real shoes.
+  in a step, and a spinning tip up to an inch, so a stake can slip through a neck that's a little too
+  narrow. The most seen in eight million throws was 0.06 inches, and a test checks that a tenth stops
+  it. The speeds and the bounce were tuned for play, and not measured from real shoes.
 - **The judge's measurements.** Generated shoes are laid out in the pit and judged again, by angles.
-- **How a hand strays, bending, the coach and links.** The coach finds a good aim, and not always the
-  best.
-- **The page.** Tests drag, aim and play whole matches, with interrupted gestures, reloads, two tabs
-  at once and a phone's screen. They judge the drawn shoe afresh, and rescore the card from its words.
-  On each pitch, and in extra innings, they check the stakes that are drawn, the aims that are saved,
-  and where both shoes rest.
+- **How a hand strays, bending, the coach and links.** The coach finds a good aim for a shoe with one
+  opening, though not always the best.
+- **The page.** Tests drag, aim and play whole matches, with interrupted gestures, double clicks, a
+  second finger, reloads, two tabs at once and a phone's screen. They judge the drawn shoe afresh, and
+  rescore the card from its words. On each pitch, and in extra innings, they check the stakes that are
+  drawn, the aims that are saved, and where both shoes rest.
 
 Nothing tests how it sounds.
 
@@ -104,7 +121,7 @@ Nothing tests how it sounds.
 
 site/src/rules has no state or views, and its shapes.tests makes odd shoes for the other tests.
 forge, practice and game are the three rooms, pit draws a pitch and plays a throw for the last two,
-and parts draws the iron.
+and parts draws the iron and stops a double click from landing on the next screen.
 
 It uses Stet's look, icons, tabs, dialogs, toasts, shortcuts, extra/undo and extra/data_table. It
 leaves out tooltips, since everything is explained on the page. The forge's results are buttons with
