@@ -131,3 +131,21 @@ test "an opening that's just too narrow isn't shown as 1.2 inches" {
 
   expect tab.has_text(css(".advice"), "under 1.2 inches") and opening(tab) == ["1.1 in"]
 }
+
+test "bends build on each other, and can be undone, when storage is full" {
+  tab = open_tab("/")
+  tab.click("Crook")
+  tab.set_storage_full(true)
+  var outlines: List<Text> = [outline(tab)]
+  for _ in 0..3 {
+    tab.press_in("The right tip", "right")
+    expect not outlines.has(outline(tab))
+    outlines.push(outline(tab))
+  }
+
+  tab.click("Mirror")
+  for earlier in outlines.reversed() {
+    expect outline(tab) == earlier
+    tab.click("Undo")
+  }
+}
