@@ -2,8 +2,8 @@ import test_tabs { BrowserTab, css, open_tab }
 
 with test_tabs
 
-fn outline(tab: BrowserTab) -> Text { tab.attribute(css(".anvil .edge"), "points") else "" }
-fn opening(tab: BrowserTab) -> List<Text> { tab.texts(css(".opening")) }
+pub fn outline(tab: BrowserTab) -> Text { tab.attribute(css(".anvil .edge"), "points") else "" }
+pub fn opening(tab: BrowserTab) -> List<Text> { tab.texts(css(".opening")) }
 
 fn point_at(tab: BrowserTab, x: F64, y: F64) { tab.point_at(css(".anvil"), x, y) }
 
