@@ -101,7 +101,11 @@ test "a crossed bar that's put into storage never becomes the shoe" {
   tab.click("Crook")
   arm = "[10,20,20,20,20,20,10,10,0,0,0,0,0,0,0]"
   tab.store(:local, "shoe", "\{\"bar\":\{\"left\":{arm},\"right\":{arm}}}")
-  expect opening(tab) == ["3.5 in"] and tab.is_disabled("Undo")
+  expect opening(tab) == ["3.5 in"]
+  tab.click("Undo")
+  expect opening(tab) == ["4.6 in"]
+  tab.click("Redo")
+  expect opening(tab) == ["3.5 in"] and tab.is_disabled("Redo")
 }
 
 test "no control loses a shoe that another tab has just saved" {

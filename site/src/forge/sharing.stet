@@ -11,11 +11,7 @@ import ./workshop
 
 live sent_stamp = router.query("shoe")
 
-pub live friends_shoe: Shoe? = if @sent_stamp is some(text) { unpack(text) } else { none }
-
-fn unpack(text: Str) -> Shoe? {
-  Shoe.forge(try stamp.read(text)) catch _ { return none }
-}
+pub live friends_shoe: Shoe? = if @sent_stamp is some(text) { stamp.read_shoe(text) } else { none }
 
 action copy_link() {
   skip if running

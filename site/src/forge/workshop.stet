@@ -1,10 +1,10 @@
-// The player's shoe, and the pull that's being made on it.
+// The player's shoe, the steps that led to it, and the pull that's being made on it.
 import json { Json }
 import storage
-import extra/undo
 import ../rules/bar { Bar }
 import ../rules/bending { Grip }
 import ../rules/geometry { Vector }
+import ../rules/history { History, Step }
 import ../rules/patterns { Pattern }
 import ../rules/shoe { Flaw, Shoe }
 
@@ -14,8 +14,20 @@ Saved is Json
 // `offset` leads from the pointer to the grip, so that the bar doesn't jump when it's picked up.
 pub data Pull { grip: Grip, pointer: Int, offset: Vector, draft: Bar }
 
-var history = undo.History<Saved>.new()
-live saved = storage.slot("shoe", Saved {}, on.outside_change: forget_edits())
+live saved = storage.slot("shoe", Saved {}, on.outside_change: let_go())
+
+// The steps have a slot of their own, so that no damage to them can stop the shoe from opening.
+live saved_steps = storage.slot<History?>("steps", none)
+
+// The shoe may have been saved without its step, as when there was room for only one of them. It
+// then counts as the latest step.
+live history = ending_at(Step(@shoe.bar, @is_mirrored), @saved_steps.value)
+
+fn ending_at(present: Step, steps: History?) -> History {
+  var caught_up = copy steps else return History { present }
+  caught_up.record(present)
+  caught_up
+}
 
 pub var pull: Pull? = none
 
@@ -58,34 +70,39 @@ pub fn set_mirrored(is_mirrored: Bool) { @saved.change(it => it.is_mirrored = is
 
 // Every new shape comes through here, and one with a flaw leaves the shoe as it was.
 fn reshape(bar: Bar, is_mirrored: Bool) {
-  // What's replaced may be another tab's shoe, and Undo has to bring that one back.
-  @saved.read_again()
+  read_again()
   @pull = none
   @refusal = shoe.flaw_of(bar)
   if @refusal is not none or bar == @shoe.bar { return }
 
-  @history.record(@saved.value)
-  @saved.set(Saved { bar, is_mirrored })
+  var steps = copy @history
+  steps.record(Step(bar, is_mirrored))
+  save(bar, steps)
 }
 
 pub fn undo() {
-  @saved.read_again()
-  var version = copy @saved.value
-  if @history.undo(edit version) { restore(version) }
+  read_again()
+  var steps = copy @history
+  if steps.undo() is some(restored) { save(restored.bar, steps) }
 }
 
 pub fn redo() {
+  read_again()
+  var steps = copy @history
+  if steps.redo() is some(restored) { save(restored.bar, steps) }
+}
+
+// Another tab may have made steps that this one hasn't heard of, and they mustn't be saved over.
+fn read_again() {
   @saved.read_again()
-  var version = copy @saved.value
-  if @history.redo(edit version) { restore(version) }
+  @saved_steps.read_again()
 }
 
-fn restore(version: Saved) {
-  (@pull, @refusal) = (none, none)
-  @saved.set(version)
+// The shoe goes first, so that it gets whatever room is left.
+fn save(bar: Bar, take steps: History) {
+  let_go()
+  @saved.set(Saved { bar, is_mirrored: steps.present.is_mirrored })
+  @saved_steps.set(steps)
 }
 
-fn forget_edits() {
-  (@pull, @refusal) = (none, none)
-  @history.clear()
-}
+fn let_go() { (@pull, @refusal) = (none, none) }
