@@ -1,5 +1,6 @@
 import ./bar { Bar }
 import ./patterns { Pattern }
+import ./shapes
 import ./stamp
 
 fn ringers_in_100(shoe: Shoe, pitch: Pitch, aim: Aim) -> Int {
@@ -32,4 +33,32 @@ test "the coach finds a good throw for an S" {
   (text, pitch, least) = each((s_for_clay, Pitch.clay, 65), (s_for_sand, Pitch.backyard, 35))
   shoe = stamped(text)
   expect ringers_in_100(shoe, pitch, best_aim(shoe, pitch)) >= least
+}
+
+// The most degrees between two turns that are tried, going all the way round.
+fn widest_gap(aims: [Aim]) -> Int {
+  angles = aims.map(aim => aim.turn % 360).sorted()
+  var widest = angles[0] + 360 - angles[angles.size - 1]
+  for i in 1..angles.size { widest = max(widest, angles[i] - angles[i - 1]) }
+  widest
+}
+
+fn usual_aims(shoe: Shoe) -> List<Aim> {
+  List.filled_by(84, i => Aim {
+    distance: [470, 463, 477][i % 3],
+    turn: open_turn(shoe) + [-25, 0, -50, 25][i / 3 % 4],
+    line: [0, -2, 2, -4, 4, -6, 6][i / 12],
+  })
+}
+
+test "a shoe is tried all the way round exactly if it crosses the line between its tips" (
+  seed: Int,
+) {
+  shoe = shapes.any_shoe(seed)
+  aims = Search(shoe, :clay).entrants.map(entrant => entrant.aim)
+  if shapes.crosses_by_angles(shoe) {
+    expect widest_gap(aims) <= 20 and aims.all(aim => aim.turn % turn_step == 0)
+  } else {
+    expect aims == usual_aims(shoe)
+  }
 }

@@ -2,6 +2,7 @@
 // inspection, so each maker draws from its seed until one does.
 import random
 import ./bar { Arm, Bar, Bend }
+import ./geometry { Vector }
 import ./shoe { Shoe }
 
 pub fn forged(bar: Bar) -> Shoe {
@@ -53,4 +54,22 @@ fn arm_along(headings: [Int]) -> Arm {
   var bends = List<Bend>()
   for heading in headings { bends.push((heading - bends.sum()).clamp(-40, 40)) }
   bends
+}
+
+// Whether the bar crosses the line between its tips, worked out by angles. As seen from the bar,
+// the angle from one tip to the other jumps by a whole turn there, and nowhere else.
+pub fn crosses_by_angles(shoe: Shoe) -> Bool {
+  places = shoe.joints.map(joint => Vector { x: F64(joint.x), y: F64(joint.y) })
+  var angles = List<F64>()
+  for place in places {
+    (left, right) = (places[0] - place, places[30] - place)
+    sine = left.x * right.y - left.y * right.x
+    if sine != 0.0 { angles.push(sine.atan2(left.dot(right)).to_degrees()) }
+  }
+
+  for i in 1..angles.size {
+    if (angles[i] - angles[i - 1]).abs() > 180.0 { return true }
+  }
+
+  false
 }
