@@ -1,10 +1,15 @@
 import test_tabs { BrowserTab, becomes_true, css, open_tab, wait }
+import ../rules/coach { s_for_clay, s_for_sand }
 import ../rules/patterns { Pattern }
 
 with test_tabs
 
 fn wait_for_bench(tab: BrowserTab) {
   expect becomes_true(20s, () => tab.count(css(".overall b")) == 1)
+}
+
+fn aim_in(tab: BrowserTab) -> List<Text> {
+  ["Distance", "Turn", "Line"].map(name => tab.value(name))
 }
 
 // The bench's figures, worked out in one go and without the page.
@@ -42,6 +47,30 @@ test "choosing a pitch takes its aim into practice" {
   tab.click(css(".trial:nth-child(3)"))
   aim = coach.best_aim(Pattern.farrier.shoe(), :twins)
   expect aim != Aim {} and tab.texts(css("h2")) == ["The Twins"]
-  expect [tab.value("Distance"), tab.value("Turn"), tab.value("Line")]
-    == ["{aim.distance}", "{aim.turn}", "{aim.line}"]
+  expect aim_in(tab) == ["{aim.distance}", "{aim.turn}", "{aim.line}"]
+}
+
+test "the figures for the farrier's shoe and the crook are the known ones" {
+  expect expected_ringers(:farrier) == [58, 69, 64, 23, 56, 58]
+  expect expected_ringers(:crook) == [78, 79, 61, 17, 79, 42]
+}
+
+test "an S is rated fairly, at the aim that the coach gives in practice" {
+  set_time_limit(120s)
+  (stamp, row, least) = each((s_for_clay, 2, 65), (s_for_sand, 1, 35))
+  trial = ".trial:nth-child({row})"
+  tab = open_tab("/?shoe={stamp}")
+  tab.click("Put it on the anvil")
+  expect becomes_true(20s, () => tab.is_enabled(css(trial)))
+  expect (tab.texts(css("{trial} .score b"))[0].to_int() else 0) >= least
+
+  tab.click(css(trial))
+  from_the_forge = aim_in(tab)
+  for (name, value) in [("Distance", "490"), ("Turn", "5"), ("Line", "15")] {
+    tab.type(name, value)
+  }
+
+  expect aim_in(tab) != from_the_forge
+  tab.click("Ask the coach")
+  expect aim_in(tab) == from_the_forge
 }

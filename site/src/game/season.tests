@@ -2,7 +2,7 @@
 // for themselves, and compare it with what the page saves and draws.
 import test_tabs { BrowserTab, becomes_true, css, open_tab }
 import ../pit/controls { lie_text }
-import ../rules/coach
+import ../rules/coach { s_for_clay, stamped }
 import ../rules/patterns { Pattern }
 import ../rules/pitch { Pitch }
 import ../rules/shapes
@@ -193,4 +193,22 @@ test "no button overwrites a match that the player hasn't seen" {
 
   expect saved_record(tab) == newer
   expect tab.texts(css(".pitcher.rival span")) == [newer.rival.title]
+}
+
+test "a friend's S keeps its saved throws and its aim for the inning, and is then coached afresh" {
+  set_time_limit(120s)
+  shoe = stamped(s_for_clay)
+  begun = Record {
+    ..tied_after(0),
+    rival: :friend,
+    rival_bar: shoe.bar,
+    exchanges: [Exchange { own: wide, reply: wide }],
+  }
+
+  tab = open_match(begun)
+  second = exchange(tab)
+  tab.click("On to Blue Clay")
+  third = exchange(tab)
+  expect second.reply.aim == wide.aim and third.reply.aim == coach.best_aim(shoe, :clay)
+  expect saved_record(tab) == Record { ..begun, exchanges: begun.exchanges + [second, third] }
 }

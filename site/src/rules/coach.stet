@@ -7,12 +7,12 @@ import ./shoe { Shoe }
 import ./throw { Aim, Throw, turn_step, usual_shake }
 import ./verdict { Shot }
 
-data Round { entrants: Int, throws: Int }
+data Round { throws: Int, survivors: Int }
 
 const rounds = [
-  Round { entrants: 84, throws: 3 },
-  Round { entrants: 16, throws: 10 },
-  Round { entrants: 4, throws: 25 },
+  Round { throws: 3, survivors: 16 },
+  Round { throws: 10, survivors: 4 },
+  Round { throws: 25, survivors: 1 },
 ]
 
 data Entrant { aim: Aim, throws: Int = 0, ringers: Int = 0 }
@@ -20,16 +20,27 @@ data Entrant { aim: Aim, throws: Int = 0, ringers: Int = 0 }
 pub type Search { shoe: Shoe, pitch: Pitch, entrants: List<Entrant>, round: Int = 0, next: Int = 0 }
 
 pub fn Search.new(shoe: Shoe, pitch: Pitch) -> Search {
+  turns = turns_to_try(shoe)
   var entrants = List<Entrant>()
   for line in [0, -2, 2, -4, 4, -6, 6] {
-    for lead in [25, 0, 50, -25] {
+    for turn in turns {
       for distance in [470, 463, 477] {
-        entrants.push(Entrant { aim: Aim { distance, turn: open_turn(shoe) - lead, line } })
+        entrants.push(Entrant { aim: Aim { distance, turn, line } })
       }
     }
   }
 
   Search { shoe, pitch, entrants }
+}
+
+// The middle of the turns that a hand can give, 20 degrees apart.
+const all_the_way_round = List.filled_by(18, i => 270 + 20 * i)
+
+// The tips of an S don't show where it opens, so every side of it is tried.
+fn turns_to_try(shoe: Shoe) -> List<Int> {
+  if shoe.crosses_tip_line() { return all_the_way_round }
+  open = open_turn(shoe)
+  [25, 0, 50, -25].map(lead => open - lead)
 }
 
 // The turn that lands this shoe open to the stake, whichever way it was bent on the anvil.
@@ -53,8 +64,9 @@ pub fn Search.step(edit self) -> Aim? {
   }
 
   @next += 1
-  if @next == round.entrants {
-    @entrants[..round.entrants].sort_by(other => -other.ringers)
+  if @next == @entrants.size {
+    @entrants.sort_by(other => -other.ringers)
+    @entrants.truncate(round.survivors)
     (@round, @next) = (@round + 1, 0)
   }
 

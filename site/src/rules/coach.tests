@@ -21,13 +21,19 @@ test "the coach turns a shoe that was bent upside down by another half turn" {
 }
 
 test "every aim that's entered gets into the first round" {
-  expect Search(Pattern.lyre.shoe(), :post).entrants.size == rounds[0].entrants
+  var search = Search(each(Pattern.lyre.shoe(), stamped(s_for_clay)), :post)
+  for _ in 0..search.entrants.size {
+    expect search.round == 0
+    _ = search.step()
+  }
+
+  expect search.round == 1
 }
 
 pub const s_for_clay = "282828283c3d40383739423936303c282828280e0d091315120712161e0e"
 pub const s_for_sand = "28282828433639464132414345313628282828131d1b101420141311211d"
 
-fn stamped(text: Str) -> Shoe { stamp.read_shoe(text) else panic("it's legal") }
+pub fn stamped(text: Str) -> Shoe { stamp.read_shoe(text) else panic("it's legal") }
 
 test "the coach finds a good throw for an S" {
   (text, pitch, least) = each((s_for_clay, Pitch.clay, 65), (s_for_sand, Pitch.backyard, 35))

@@ -1,6 +1,6 @@
 // A shoe is a bar that has passed inspection. Only a Shoe can be thrown.
 import ./bar { Bar, bar_width, link_count }
-import ./geometry { Point, is_within, segments_meet, squared_distance }
+import ./geometry { Point, is_within, segments_meet, side_of, squared_distance }
 
 // The opening is the clear space between the tips. It has to let in a common stake, and a bar
 // that's open much wider than a hand is just a bent bar.
@@ -122,4 +122,19 @@ pub fn shown_opening(joints: [Point]) -> Int {
   (least, most) = (narrowest_opening / 100, widest_opening / 100)
   flaw = opening_flaw(joints) else return tenths.clamp(least, most)
   if flaw == :too_narrow { min(tenths, least - 1) } else { max(tenths, most + 1) }
+}
+
+// Whether the bar passes from one side of the line between its tips to the other, as an S does. It
+// may run along the line on its way, but one that only touches it and turns back hasn't crossed.
+pub fn Shoe.crosses_tip_line(self) -> Bool {
+  (left, right) = (@joints[0], @joints[link_count])
+  var last_side = 0
+  for i in 1..link_count {
+    side = side_of(@joints[i], left, right)
+    has_changed_sides = last_side < 0 < side or side < 0 < last_side
+    if has_changed_sides and segments_meet(@joints[i - 1], @joints[i], left, right) { return true }
+    if side != 0 { last_side = side }
+  }
+
+  false
 }

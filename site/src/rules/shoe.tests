@@ -83,3 +83,20 @@ test "the opening that's shown is never more than a tenth of an inch out" (seed:
   joints = any_bar(edit rng).joints()
   expect F64(shown_opening(joints)).is_near(opening_of(joints) * 10.0, 1.0)
 }
+
+test "a bar crosses the line between its tips exactly when the angles say so" (seed: Int) {
+  shoe = shapes.any_shoe(seed)
+  expect shoe.crosses_tip_line() == shapes.crosses_by_angles(shoe)
+}
+
+test "tips that flare out along their own line don't cross it until they droop" {
+  (last_bend, crosses): (bar.Bend, Bool) = each((-20, false), (-30, false), (-40, true))
+  flare: List<bar.Bend> = [0, 0, 20, 40, 40, 10, 0, 0, 0, 0, 0, -10, -30, -40, last_bend]
+  shoe = shapes.forged(Bar.symmetric(flare))
+  expect (shoe.joints[1].y == shoe.joints[0].y) == (last_bend == -30)
+  expect shoe.crosses_tip_line() == crosses
+}
+
+test "no pattern crosses the line between its tips, though hooks reach past it on either side" {
+  expect not each(Pattern.all).shoe().crosses_tip_line()
+}
