@@ -38,6 +38,11 @@ const all_the_way_round = List.filled_by(18, i => 270 + 20 * i)
 
 // The tips of an S don't show where it opens, so every side of it is tried.
 fn turns_to_try(shoe: Shoe) -> List<Int> {
+  // If the bar crosses the line between its tips, any 20 degrees hold a turn that's tried.
+  claim if shoe.crosses_tip_line() {
+    every angle in 0..360 { result.any(turn => (turn - angle).floor_mod(360) < 20) }
+  }
+
   if shoe.crosses_tip_line() { return all_the_way_round }
   open = open_turn(shoe)
   [25, 0, 50, -25].map(lead => open - lead)
