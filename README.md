@@ -13,23 +13,12 @@ and this one has only been tried in Chromium.
 - **Match.** Take one shoe over sand, clay, hardpan, a fence post and two pitches with two stakes,
   against one of three rivals or a friend's shoe.
 
-The shoe, the aims and the match are kept in the browser. To run it, with Node 22.15 or later:
+The shoe, its steps for Undo and Redo, the aims and the match are kept in the browser. To run it,
+with Node 22.15 or later:
 
     stet run --watch    # serves it at http://127.0.0.1:8080
     stet test           # runs the tests, some of them in Chromium
     stet prove          # proves the claims
-
-## Questions for the owner
-
-- **Should a shoe that's been replaced outlast a reload?** Only one shoe is kept. Choosing a pattern or
-  a friend's shoe replaces it without asking, and Undo brings it back only until the page is reloaded,
-  or another tab changes the forge. The alternative is a shelf of saved shoes, or an Undo that's saved.
-- **Should an S be a legal shoe?** Today either bow can be rung, and the opening is measured across
-  both. The coach looks for just one opening, so the forge can rate an S far too low. It gave one 21
-  ringers in 100 on clay, where another aim gets 70. The alternatives are to refuse a bar that crosses
-  the line between its tips, or to have the coach try every turn, which is slower.
-- **May a stake squeeze through a neck that's up to 0.06 inches too narrow?** It's rare, but it can
-  make a ringer. Finer steps would narrow that, slow the forge's trials, and rescore saved matches.
 
 ## The rules
 
@@ -42,14 +31,29 @@ The shoe, the aims and the match are kept in the browser. To run it, with Node 2
    scores 3. Then, unless its side has fewer ringers, any other shoe scores 1 if it's within 6 inches
    and closer than each of the other side's misses.
 5. One shoe serves for a whole match, which is an inning on each pitch, and more while it's a tie.
+6. An S is legal. Either bow can be rung, and so can a spiral's eye. The opening is measured from tip
+   to tip, even if the bar passes between them.
+7. When the bar crosses the line between its tips, the coach tries turns all the way round, 20 degrees
+   apart, which takes about three times as long. That goes for the forge's figures, "Ask the coach"
+   and a friend's shoe in a match. For any shoe, the coach may not find the very best aim.
+8. A stake may squeeze through a neck that's up to 0.06 inches too narrow.
+9. Undo and Redo reach 1,000 steps, and past that the oldest is forgotten. The steps outlast a reload
+   and closing the browser, and all tabs share them. Each new shape is a step, and drops what could
+   have been redone. A step brings back its Mirror setting. A refused bend makes none, and nor does
+   Mirror alone.
+10. A saved step whose shape fails inspection is passed over. If the steps are missing or can't be
+    read, the shoe opens with nothing to undo. When storage is full, bending and Undo still work
+    until the page is closed.
 
 The brief left these open, so they're choices:
 
 - Shoes lie on top of each other, and never knock one another about.
 - A shoe that's round both twin stakes is one ringer. The Gatekeeper's black stake scores nothing.
 - "Surrounds" means that the bar, closed by the line between its tips, winds round the stake's center.
-  So either bow of an S can be rung, and so can the eye of a spiral, or a curl that the line cuts off.
-- The opening is measured from tip to tip, even if the bar passes between them.
+  So a curl that the line cuts off can be rung too.
+- The line between the tips ends at them, so a hook that reaches past it to one side doesn't cross it.
+  Nor does a bar that touches it, or runs along it, without coming out on the other side.
+- A shoe that was saved without its step, as when there was room for only one, counts as a new step.
 - A shoe that jams on a stake gets no further onto it.
 - Misses are measured from the iron's edge to the stake's, to a tenth of an inch. Equal ones tie.
 - A hand strays a little at random. More turn holds the line better, and the angle worse.
@@ -71,6 +75,11 @@ it passes to the rules.
   measuring from the joints covers the whole bar, and that a refusal names the right reason.
 - **The opening** reads from 1.2 to 6.0 inches exactly when it's within the limits. That the figure is
   otherwise right, to a tenth, is only tested.
+- **Undo and Redo** never give a shape that inspection would refuse, whatever is saved. Each gives the
+  nearest step that passes, if there is one, with the bar and Mirror setting that it was made from,
+  and keeps the step that it leaves for the other to bring back. A new shape keeps the last 1,000
+  steps, including the legal shoe that it replaces, and drops what could have been redone. Saving the
+  steps, reading them back and sharing them between tabs are only tested.
 - **A ringer.** A throw is a ringer exactly when, at rest, the shoe surrounds a stake that counts, and
   every point on the line between its tips clears that stake at its own thickness. Its report never
   says otherwise. Working out where the stake is as seen from the shoe, to a thousandth of an inch,
@@ -91,6 +100,8 @@ it passes to the rules.
 - **A saved match** is taken up with the shoes that were entered, its rival's own hand, and all of
   its throws in order, up to a win. It's set aside only if a bar fails inspection. Writing it to
   storage and reading it back is only tested.
+- **The coach's list of turns** has no gap of over 20 degrees, all the way round, for a bar that's found
+  to cross the line between its tips. Finding that, and throwing each turn, are only tested.
 - **A shoe that starts clear of the stakes** is never more than a hundredth of an inch into one at
   any step of its flight, by the physics' own measure. That holds because a step that would sink it is
   taken back. The measure is only tested, and so is that a throw starts clear, that it bounces, and
@@ -108,14 +119,17 @@ It's checked at run time, and not proved, that no number overflows and every len
   narrow. The most seen in eight million throws was 0.06 inches, and a test checks that a tenth stops
   it. The speeds and the bounce were tuned for play, and not measured from real shoes.
 - **The judge's measurements.** Generated shoes are laid out in the pit and judged again, by angles.
-- **How a hand strays, bending, the coach and links.** The coach finds a good aim for a shoe with one
-  opening, though not always the best.
+- **How a hand strays, bending, the coach and links.** The coach finds a good aim, though not always
+  the best. Generated shoes check which aims it tries, and two S shapes check what it finds.
 - **The page.** Tests drag, aim and play whole matches, with interrupted gestures, double clicks, a
   second finger, reloads, two tabs at once and a phone's screen. They judge the drawn shoe afresh, and
   rescore the card from its words. On each pitch, and in extra innings, they check the stakes that are
-  drawn, the aims that are saved, and where both shoes rest.
+  drawn, the aims that are saved, and where both shoes rest. Drawn runs of bends, Undos and reloads in
+  two tabs are compared with a plain list of steps.
 
-Nothing tests how it sounds.
+Nothing tests how it sounds, or how long a frame takes. A browser has no lock on its storage, so one
+of two saves that are made within milliseconds in different tabs may be lost. A browser that's killed,
+and not closed, can lose its last minute of saves.
 
 ## The code
 
@@ -123,6 +137,7 @@ site/src/rules has no state or views, and its shapes.tests makes odd shoes for t
 forge, practice and game are the three rooms, pit draws a pitch and plays a throw for the last two,
 and parts draws the iron and stops a double click from landing on the next screen.
 
-It uses Stet's look, icons, tabs, dialogs, toasts, shortcuts, extra/undo and extra/data_table. It
-leaves out tooltips, since everything is explained on the page. The forge's results are buttons with
-bars in them, so they aren't a data table.
+It uses Stet's look, icons, tabs, dialogs, toasts, shortcuts and extra/data_table. It leaves out
+tooltips, since everything is explained on the page. extra/undo's steps can't be saved, so it only
+serves as the model in history.tests. The forge's results are buttons with bars in them, so they
+aren't a data table.
