@@ -44,8 +44,22 @@ with Node 22.15 or later:
 10. A saved step whose shape fails inspection is passed over. If the steps are missing or can't be
     read, the shoe opens with nothing to undo. When storage is full, bending and Undo still work
     until the page is closed.
+11. The rack holds 12 shoes, in the order hung, and no shape twice. A name has 1 to 24 characters once
+    the spaces at its ends are dropped, and no two are alike, ignoring case. Putting a hung shoe on the
+    anvil is like choosing a pattern, and leaves it hanging. Undo and Redo never change the rack.
+12. Each hung shoe has its own aim on each pitch, starting from those that it had just before it was
+    hung. They apply whenever that exact shape is thrown, and all other shapes share one set. A match
+    uses and changes the aims of the shoe that it began with, which are the shared ones if that shoe
+    is removed.
+13. A showdown is 500 whole matches between two shoes, both at the coach's aims and in a hand as steady
+    as the player's. A shoe with 275 wins or more is the better. The result depends on nothing but the
+    two shapes: swapping them swaps every figure, and a shape against itself is exactly level. If
+    either is changed or removed, it stops and its result is cleared. It changes no aim, trophy or match.
+14. The rack and its aims outlast a reload, and all tabs share them. A saved shoe that's damaged or
+    fails inspection is left out, and the others still open. When storage is full, the rack works
+    until the page is closed.
 
-The brief left these open, so they're choices:
+The brief and the tickets left these open, so they're choices:
 
 - Shoes lie on top of each other, and never knock one another about.
 - A shoe that's round both twin stakes is one ringer. The Gatekeeper's black stake scores nothing.
