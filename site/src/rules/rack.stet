@@ -1,0 +1,130 @@
+// The shoes that the player has kept, each under a name. A shoe is known by its bar, since no shape
+// hangs twice.
+import json { Json }
+import unicode
+import ./bar { Bar }
+import ./shoe { Shoe, flaw_of }
+
+pub const most_shoes = 12
+pub const longest_name = 24
+
+pub data Hung { name: Text, bar: Bar }
+pub Hung is Json
+
+// `already_hung` and `name_taken` hold the name of the shoe that's in the way.
+pub type Refusal = already_hung(Text) | full | no_name | long_name | name_taken(Text) | gone
+
+pub type Rack { pub readonly shoes: List<Hung> }
+  claim is_rack(@shoes)
+
+// There are twelve at most, each passes inspection, and no two have the same shape or name.
+spec fn is_rack(shoes: [Hung]) -> Bool {
+  shoes.size <= 12 and every later, hung in shoes {
+    flaw_of(hung.bar) is none and is_name(hung.name) and every earlier in 0..later {
+      shoes[earlier].bar != hung.bar
+        and unicode.name_key(shoes[earlier].name) != unicode.name_key(hung.name)
+    }
+  }
+}
+
+spec fn is_name(name: Str) -> Bool { 1 <= unicode.grapheme_count(unicode.trim(name)) <= 24 }
+
+// Storage can be edited by hand, so each saved shoe is inspected and hung again. One that's refused
+// is left out.
+pub fn Rack.of(saved: [Hung]) -> Rack {
+  claim if is_rack(saved) { identical(result.shoes, saved) }
+
+  var rack = Rack { shoes: [] }
+  for i, hung in saved {
+    invariant if is_rack(saved) { identical(rack.shoes, saved[..i]) }
+
+    if flaw_of(hung.bar) is none {
+      rack.add(hung) catch _ { continue }
+    }
+  }
+
+  rack
+}
+
+pub fn Rack.find(self, bar: Bar) -> read Hung? { @shoes.first_where(hung => hung.bar == bar) }
+
+fn Rack.place_of(self, bar: Bar) -> Int? { @shoes.find_where(hung => hung.bar == bar) }
+
+// Whether the shoe with this bar may have this name. It may keep its own, in another case.
+spec fn may_call(shoes: [Hung], bar: Bar, name: Str) -> Bool {
+  is_name(name) and every other in shoes {
+    other.bar == bar or unicode.name_key(other.name) != unicode.name_key(name)
+  }
+}
+
+spec fn may_hang(shoes: [Hung], bar: Bar, name: Str) -> Bool {
+  shoes.size < 12 and may_call(shoes, bar, name) and every other in shoes { other.bar != bar }
+}
+
+fn Rack.check_name(self, bar: Bar, name: Str) fails Refusal {
+  length = unicode.grapheme_count(unicode.trim(name))
+  if length < 1 { fail Refusal.no_name }
+  if length > longest_name { fail Refusal.long_name }
+
+  key = unicode.name_key(name)
+  for other in @shoes {
+    if other.bar != bar and unicode.name_key(other.name) == key {
+      fail Refusal.name_taken(other.name)
+    }
+  }
+}
+
+pub fn Rack.hang(edit self, typed: Str, shoe: Shoe) fails Refusal {
+  spec trimmed = unicode.trim(typed)
+  claim succeeds == may_hang(old @shoes, shoe.bar, trimmed)
+  claim if fails {
+    identical(self, old self)
+  } else {
+    identical(@shoes, old @shoes + [Hung { name: trimmed, bar: shoe.bar }])
+  }
+
+  @add(Hung { name: unicode.trim(typed), bar: shoe.bar })
+}
+
+fn Rack.add(edit self, hung: Hung) fails Refusal {
+  proved require flaw_of(hung.bar) is none
+
+  claim succeeds == may_hang(old @shoes, hung.bar, hung.name)
+  claim identical(@shoes, if succeeds { old @shoes + [hung] } else { old @shoes })
+
+  // The name comes last, since a better one wouldn't mend either of these.
+  if @find(hung.bar) is some(twin) { fail Refusal.already_hung(twin.name) }
+  if @shoes.size == most_shoes { fail Refusal.full }
+  @check_name(hung.bar, hung.name)
+  @shoes.push(hung)
+}
+
+pub fn Rack.rename(edit self, bar: Bar, typed: Str) fails Refusal {
+  spec trimmed = unicode.trim(typed)
+  claim succeeds == (old @shoes.any(hung => hung.bar == bar) and may_call(old @shoes, bar, trimmed))
+  claim @shoes.size == old @shoes.size
+  claim every i, was in old @shoes {
+    identical(
+      @shoes[i],
+      if succeeds and was.bar == bar { Hung { ..was, name: trimmed } } else { was },
+    )
+  }
+
+  at = @place_of(bar) else fail Refusal.gone
+  name = unicode.trim(typed)
+  @check_name(bar, name)
+  @shoes[at].name = name
+}
+
+pub fn Rack.remove(edit self, bar: Bar) {
+  claim identical(@shoes, old @shoes.filter(hung => hung.bar != bar))
+
+  @shoes.retain(hung => hung.bar != bar)
+}
+
+// Each shoe is saved on a line of its own, so that no damage to one makes the others unreadable.
+pub fn write(shoes: List<Hung>) -> Text { shoes.map(hung => json.encode(hung)).join("\n") }
+
+pub fn read(text: Str) -> List<Hung>? {
+  text.lines().filter_map(line => json.try_decode<Hung>(line))
+}
