@@ -10,6 +10,7 @@ import ./game/season
 import ./parts/shield
 import ./pit/sound { SoundButton }
 import ./practice/practice { Practice }
+import ./rack/wall { Wall }
 import ./rooms { Room }
 import ./rulebook { Rulebook }
 
@@ -57,6 +58,7 @@ view Page() {
         <tabs.Panel id="rooms">
           match rooms.current {
             :forge => <Forge/>
+            :rack => <Wall/>
             :practice => <Practice/>
             :game => <Match/>
           }
@@ -74,6 +76,7 @@ view Page() {
 view RoomIcon(room: Room) {
   match room {
     :forge => <Icon name={icons.anvil}/>
+    :rack => <Icon name={icons.layout_grid}/>
     :practice => <Icon name={icons.target}/>
     :game => <Icon name={icons.trophy}/>
   }

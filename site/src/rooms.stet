@@ -3,6 +3,7 @@ import ./forge/workshop
 
 pub table Room | title: Str {
   forge        | "Forge"
+  rack         | "Rack"
   practice     | "Practice"
   game         | "Match"
 }

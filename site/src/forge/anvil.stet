@@ -134,10 +134,9 @@ view Opening(joints: List<Point>) {
   live left = joints[0].in_inches()
   live right = joints[link_count].in_inches()
   live middle = (@left + @right) / 2.0
-  live tenths = shoe.shown_opening(joints)
 
   <line class="tip-line" x1={@left.x} y1={@left.y} x2={@right.x} y2={@right.y}/>
-  <text class="opening" x={@middle.x} y={@middle.y - 0.3}>"{@tenths / 10}.{@tenths % 10} in"</text>
+  <text class="opening" x={@middle.x} y={@middle.y - 0.3}>{iron.opening_text(joints)}</text>
 }
 
 view Balance(place: Vector) {

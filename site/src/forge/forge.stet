@@ -1,6 +1,7 @@
 // The room where the shoe is made.
 import icons { Icon }
 import ../parts/iron { Thumbnail }
+import ../rack/naming { HangForm }
 import ../rooms
 import ../rules/patterns { Pattern }
 import ../rules/shoe { Flaw }
@@ -29,6 +30,7 @@ pub view Forge() {
     <div class="side">
       <Delivery/>
       <Bench/>
+      <HangForm/>
       <div class="pair">
         <ShareButton/>
         <button class="primary" on.click={rooms.enter(:game)}>"Play a match"</button>

@@ -1,6 +1,7 @@
 // Draws a bar, in inches and in its own coordinates. The dark edge is the outline that collides.
 import ../rules/bar { bar_width }
 import ../rules/geometry { Point, Vector }
+import ../rules/shoe
 
 pub type Finish = steel | red | refused
 
@@ -11,6 +12,11 @@ pub fn points_of(places: [Vector]) -> Text {
 }
 
 pub fn center_line(joints: [Point]) -> Text { points_of(joints.map(joint => joint.in_inches())) }
+
+pub fn opening_text(joints: [Point]) -> Text {
+  tenths = shoe.shown_opening(joints)
+  "{tenths / 10}.{tenths % 10} in"
+}
 
 pub view Iron(joints: List<Point>, finish: Finish = :steel) {
   live line = center_line(joints)

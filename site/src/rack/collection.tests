@@ -1,0 +1,66 @@
+import json
+import test_tabs { BrowserTab, css, open_tab }
+import ../rules/bar { Bar }
+import ../rules/patterns { Pattern }
+import ./wall { hang_pattern, names, open_three, try_to_hang }
+
+with test_tabs
+
+fn stored_rack(tab: BrowserTab) -> Text {
+  tab.stored(:local, "rack") else panic("no rack is saved")
+}
+
+test "two tabs fill one rack, and a shoe that's spoiled in storage is left out by itself" {
+  set_time_limit(120s)
+  (first, second) = (open_three(), open_tab("/"))
+  hang_pattern(first, "League", "L")
+  hang_pattern(second, "Lyre", "Y")
+  for tab in [first, second] {
+    expect names(tab) == ["Old faithful", "Wide", "Hook", "L", "Y"]
+  }
+
+  crossed = Bar.symmetric([10, 20, 20, 20, 20, 20, 10, 10, 0, 0, 0, 0, 0, 0, 0])
+  expect shoe.flaw_of(crossed) == some(:crosses_itself)
+  (spoiled, is_reloaded) = each((json.encode(crossed), true), (`{"left":[4,9`, false))
+  first.store(:local, "rack", stored_rack(first).replace(json.encode(Pattern.moon.bar()), spoiled))
+  if is_reloaded { first.reload() }
+  expect names(first) == ["Old faithful", "Hook", "L", "Y"]
+
+  hang_pattern(first, "Half moon", "Wide")
+  second.reload()
+  for tab in [first, second] {
+    expect names(tab) == ["Old faithful", "Hook", "L", "Y", "Wide"]
+  }
+}
+
+test "a shoe is hung beside those that this tab hasn't heard of, and may be refused for them" {
+  (tab, other) = (open_tab("/"), open_tab("/", browser: "other"))
+  hang_pattern(other, "Crab", "Claws")
+  (pattern, name, reason): (Text, Text, List<Text>) = each(
+    ("Lyre", "Harp", []),
+    ("Lyre", "claws", ["Another shoe is called “Claws”."]),
+    ("Crab", "Harp", ["This shape already hangs as “Claws”."]),
+  )
+
+  tab.click(pattern)
+  tab.store(:local, "rack", stored_rack(other), is_heard: false)
+  expect try_to_hang(tab, name) == reason
+  tab.reload()
+  expect names(tab) == if reason.is_empty() { ["Claws", "Harp"] } else { ["Claws"] }
+}
+
+test "when storage is full, the rack works until the page is closed, with the usual warning" {
+  (tab, other) = (open_three(), open_tab("/", browser: "other"))
+  other.set_storage_full(true)
+  other.click("Crab")
+  warning = other.texts(css("[role=alert]"))
+
+  for step in ["Forge", "Crab"] { tab.click(step) }
+  tab.set_storage_full(true)
+  expect try_to_hang(tab, "Claws") == []
+  expect warning != [] and tab.texts(css("[role=alert]")) == warning
+  hang_pattern(tab, "Lyre", "Harp")
+  expect names(tab) == ["Old faithful", "Wide", "Hook", "Claws", "Harp"]
+  tab.reload()
+  expect names(tab) == ["Old faithful", "Wide", "Hook"]
+}

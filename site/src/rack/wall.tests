@@ -1,0 +1,108 @@
+import test_tabs { BrowserTab, css, open_blank_tab, open_tab }
+import ../forge/forge { opening, outline }
+import ../rules/patterns { Pattern }
+
+with test_tabs
+
+// Tries to hang what's on the anvil, and returns the reason if that's refused.
+pub fn try_to_hang(tab: BrowserTab, name: Str) -> List<Text> {
+  tab.type("Name", name)
+  tab.click("Hang it")
+  tab.texts(css(".refusal"))
+}
+
+pub fn hang_pattern(tab: BrowserTab, pattern: Str, name: Str) {
+  for step in ["Forge", pattern] { tab.click(step) }
+  expect try_to_hang(tab, name) == []
+}
+
+const three: List<Hung> = [
+  Hung { name: "Old faithful", bar: Pattern.farrier.bar() },
+  Hung { name: "Wide", bar: Pattern.moon.bar() },
+  Hung { name: "Hook", bar: Pattern.crook.bar() },
+]
+
+pub fn open_rack(shoes: List<Hung>) -> BrowserTab {
+  tab = open_blank_tab()
+  tab.store(:local, "rack", rack.write(shoes))
+  tab.visit("/")
+  tab.click("Rack")
+  tab
+}
+
+pub fn open_three() -> BrowserTab { open_rack(three) }
+
+pub fn names(tab: BrowserTab) -> List<Text> {
+  tab.click("Rack")
+  tab.texts(css(".tag h3"))
+}
+
+pub fn put_on_anvil(tab: BrowserTab, name: Str) {
+  for step in ["Rack", "Put on the anvil: {name}"] { tab.click(step) }
+}
+
+fn column(tab: BrowserTab, number: Int) -> List<Text> {
+  tab.texts(css(".shoes td:nth-child({number})"))
+}
+
+fn outlines_of(tab: BrowserTab) -> List<Text?> {
+  names(tab)
+    .map(name => tab.attribute(css(`tr:has([aria-label$=": ` + name + `"]) .edge`), "points"))
+}
+
+test "shoes hang in order, under their trimmed names, and outlast a reload" {
+  tab = open_tab("/")
+  for (pattern, name) in [
+    ("Farrier", "Old faithful"), ("Half moon", "  Wide "), ("Crook", "Hook"),
+  ] {
+    hang_pattern(tab, pattern, name)
+  }
+
+  tab.reload()
+  expect names(tab) == ["Old faithful", "Wide", "Hook"]
+  expect column(tab, 2) == ["3.5 in", "5.8 in", "4.6 in"]
+
+  // The other tests begin with this, which is quicker.
+  expect tab.stored(:local, "rack") == rack.write(three)
+}
+
+test "an empty rack says how to fill it, and the forge leads to a shoe that's hung" {
+  tab = open_tab("/")
+  expect names(tab) == [] and tab.has_text(css("#rack"), "Nothing hangs here yet.")
+  tab.click("Back to the forge")
+  tab.type("Name", "Mine")
+  tab.press("enter")
+  expect tab.value("Name") == "" and tab.has_text(css("form"), "It hangs as “Mine”.")
+  tab.click("See the rack")
+  expect tab.texts(css("#rack h2")) == ["The rack 1 of 12"]
+}
+
+test "a hung shoe goes on the anvil as a pattern does, and no bend, Undo or Redo changes the rack" {
+  tab = open_three()
+  outlines = outlines_of(tab)
+  put_on_anvil(tab, "Old faithful")
+  expect tab.attribute("Put on the anvil: Old faithful", "aria-pressed") == "true"
+  tab.click("Forge")
+  expect outline(tab) == outlines[0]
+  for _ in 0..3 { tab.press_in("The right tip", "left") }
+  expect opening(tab) == ["2.3 in"]
+
+  for (room, button, inches, is_mirrored) in [
+    ("Rack", "Put on the anvil: Hook", "4.6 in", false),
+    ("Forge", "Undo", "2.3 in", true),
+    ("Forge", "Redo", "4.6 in", false),
+  ] {
+    for step in [room, button, "Forge"] { tab.click(step) }
+    expect opening(tab) == [inches] and tab.is_checked("Mirror") == is_mirrored
+    expect names(tab) == ["Old faithful", "Wide", "Hook"]
+    expect column(tab, 2) == ["3.5 in", "5.8 in", "4.6 in"]
+    expect outlines_of(tab) == outlines
+  }
+}
+
+test "Ctrl+Z in the name doesn't undo a bend" {
+  tab = open_tab("/")
+  tab.click("Crook")
+  tab.press_in("Name", "ctrl+z")
+  expect opening(tab) == ["4.6 in"]
+}
