@@ -10,6 +10,7 @@ import ./game/season
 import ./parts/shield
 import ./pit/sound { SoundButton }
 import ./practice/practice { Practice }
+import ./rack/naming { RenameDialog }
 import ./rack/wall { Wall }
 import ./rooms { Room }
 import ./rulebook { Rulebook }
@@ -67,6 +68,7 @@ view Page() {
     </main>
     <shield.Dialogs>
       if @is_reading_rules { <Rulebook on.close={@is_reading_rules = false}/> }
+      <RenameDialog/>
       <dialog.ConfirmDialog/>
     </shield.Dialogs>
     <toasts.ToastList/>

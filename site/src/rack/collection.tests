@@ -2,7 +2,7 @@ import json
 import test_tabs { BrowserTab, css, open_tab }
 import ../rules/bar { Bar }
 import ../rules/patterns { Pattern }
-import ./wall { hang_pattern, names, open_three, try_to_hang }
+import ./wall { hang_pattern, names, open_three, remove_shoe, try_to_hang, try_to_rename }
 
 with test_tabs
 
@@ -63,4 +63,30 @@ test "when storage is full, the rack works until the page is closed, with the us
   expect names(tab) == ["Old faithful", "Wide", "Hook", "Claws", "Harp"]
   tab.reload()
   expect names(tab) == ["Old faithful", "Wide", "Hook"]
+}
+
+test "a dialog that's left open acts on its own shoe, whatever another tab removes" {
+  (first, second) = (open_three(), open_tab("/"))
+  first.click("Remove Wide")
+  remove_shoe(second, "Old faithful")
+  first.click("Remove")
+  expect names(second) == ["Hook"]
+
+  first.click("Rename Hook")
+  remove_shoe(second, "Hook")
+  hang_pattern(second, "Crab", "Hook")
+  first.type("Name", "Barb")
+  first.press("enter")
+  expect first.texts(css(".refusal")) == ["This shoe has been removed in another tab."]
+  expect names(second) == ["Hook"]
+}
+
+test "a shoe isn't removed if it has another name by the time that's confirmed" {
+  (first, second) = (open_three(), open_tab("/"))
+  first.click("Remove Wide")
+  second.click("Rack")
+  expect try_to_rename(second, "Wide", "Keeper") == []
+  first.click("Remove")
+  expect first.is_visible("That shoe changed in another tab, so nothing was removed.")
+  expect names(second) == ["Old faithful", "Keeper", "Hook"]
 }

@@ -1,7 +1,8 @@
-// The form that hangs the anvil's shoe under a name.
+// The forms that name a shoe, as it's hung or afterward.
+import widgets/dialog
 import ../forge/workshop
 import ../rooms
-import ../rules/rack { Refusal, longest_name, most_shoes }
+import ../rules/rack { Hung, Refusal, longest_name, most_shoes }
 import ./collection
 
 fn explain(refusal: Refusal) -> Text {
@@ -19,7 +20,6 @@ pub view HangForm() {
   var name = ""
   var refusal: Refusal? = none
 
-  // A refusal is about the shoe and the rack as they were.
   task forget_refusal {
     restart on workshop.shoe.bar
 
@@ -51,6 +51,42 @@ pub view HangForm() {
         <p class="hint">"Hang it on the rack to keep it, with aims of its own."</p>
       }
       <Reason refusal={@refusal}/>
+    </div>
+  </form>
+}
+
+var renaming: Hung? = none
+
+pub fn ask_for_name(hung: Hung) { @renaming = hung }
+
+pub view RenameDialog() {
+  if @renaming is some(hung) {
+    <dialog.Dialog aria-label="Rename a shoe" on.close={@renaming = none}>
+      <RenameForm hung={hung}/>
+    </dialog.Dialog>
+  }
+}
+
+view RenameForm(hung: Hung) {
+  var name = copy hung.name
+  var refusal: Refusal? = none
+
+  fn rename() {
+    collection.rename(copy hung.bar, copy @name) catch reason {
+      @refusal = reason
+      return
+    }
+
+    @renaming = none
+  }
+
+  <form class="renaming" on.submit={rename()}>
+    <h2>"Rename “{hung.name}”"</h2>
+    <NameField name={edit @name} refusal={edit @refusal}/>
+    <div role="status"><Reason refusal={@refusal}/></div>
+    <div class="pair">
+      <button type="button" on.click={@renaming = none}>"Cancel"</button>
+      <button class="primary">"Rename"</button>
     </div>
   </form>
 }

@@ -1,12 +1,16 @@
 // The room where the hung shoes are seen together.
 import fields
+import icons { Icon }
 import extra/data_table
+import widgets/dialog
+import widgets/toasts
 import ../forge/workshop
 import ../parts/iron { Thumbnail }
 import ../rooms
 import ../rules/rack { Hung, most_shoes }
 import ../rules/stamp
 import ./collection
+import ./naming
 
 data Line { name: Text, stamp: Text }
 Line is fields.Fields
@@ -56,6 +60,34 @@ view Tag(hung: Hung) {
       >
         "Put on the anvil"
       </button>
+      <button
+        class="small icon"
+        aria-label="Rename {hung.name}"
+        on.click={naming.ask_for_name(hung)}
+      >
+        <Icon name={icons.pencil}/>
+      </button>
+      <button class="small icon" aria-label="Remove {hung.name}" on.click={ask_to_remove(hung)}>
+        <Icon name={icons.trash_2}/>
+      </button>
     </div>
   </div>
+}
+
+action ask_to_remove(hung: Hung) {
+  skip if running
+
+  is_sure = await dialog.confirm(
+    "Remove “{hung.name}”?",
+    detail: "It will be taken off the rack, and Undo won't hang it again.",
+    accept: "Remove",
+    is_destructive: true,
+  )
+
+  if not is_sure { return }
+  if collection.remove(hung) {
+    Window.focus("rack")
+  } else {
+    toasts.show("That shoe changed in another tab, so nothing was removed.")
+  }
 }

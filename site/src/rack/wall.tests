@@ -41,6 +41,21 @@ pub fn put_on_anvil(tab: BrowserTab, name: Str) {
   for step in ["Rack", "Put on the anvil: {name}"] { tab.click(step) }
 }
 
+pub fn remove_shoe(tab: BrowserTab, name: Str) {
+  for step in ["Rack", "Remove {name}", "Remove"] { tab.click(step) }
+}
+
+// Returns the reason, and leaves the dialog, if the name is refused.
+pub fn try_to_rename(tab: BrowserTab, name: Str, new_name: Str) -> List<Text> {
+  tab.click("Rename {name}")
+  expect tab.value("Name") == name and tab.is_focused("Name")
+  tab.type("Name", new_name)
+  tab.press("enter")
+  reason = tab.texts(css(".refusal"))
+  if not reason.is_empty() { tab.press("escape") }
+  reason
+}
+
 fn column(tab: BrowserTab, number: Int) -> List<Text> {
   tab.texts(css(".shoes td:nth-child({number})"))
 }
@@ -105,4 +120,47 @@ test "Ctrl+Z in the name doesn't undo a bend" {
   tab.click("Crook")
   tab.press_in("Name", "ctrl+z")
   expect opening(tab) == ["4.6 in"]
+}
+
+test "a shape that's hung, a bad name and a thirteenth shoe are each refused, with the reason" {
+  set_time_limit(120s)
+  tab = open_three()
+  for step in ["Forge", "Half moon"] { tab.click(step) }
+  expect try_to_hang(tab, "Again") == ["This shape already hangs as “Wide”."]
+  tab.click("League")
+  expect tab.count(css(".refusal")) == 0
+  expect try_to_hang(tab, "wide") == ["Another shoe is called “Wide”."]
+  expect try_to_hang(tab, "   ") == ["Give it a name."]
+  expect try_to_hang(tab, "x".repeat(25)) == ["A name can have 24 characters at most."]
+  expect try_to_hang(tab, "x".repeat(24)) == []
+
+  tab.click("Rack")
+  expect try_to_rename(tab, "Wide", "WIDE") == [] and tab.is_focused("Rename WIDE")
+  expect try_to_rename(tab, "WIDE", "hook") == ["Another shoe is called “Hook”."]
+
+  for step in ["Forge", "Crab"] { tab.click(step) }
+  for number in 1..=9 {
+    tab.press_in("The right tip", "up")
+    expect try_to_hang(tab, "{number}")
+      == if number < 9 { [] } else { ["The rack holds 12 shoes. Remove one to make room."] }
+  }
+
+  remove_shoe(tab, "Hook")
+  tab.click("Forge")
+  expect try_to_hang(tab, "9") == []
+  tab.reload()
+  expect names(tab)
+    == ["Old faithful", "WIDE", "x".repeat(24)] + List<Text>.filled_by(9, i => "{i + 1}")
+}
+
+test "removing asks first, works by keyboard, and leaves the anvil as it is" {
+  tab = open_three()
+  tab.press_in("Remove Old faithful", "enter")
+  tab.press("escape")
+  expect tab.is_focused("Remove Old faithful") and tab.count(css(".tag")) == 3
+  tab.press("enter")
+  tab.press_in("Remove", "enter")
+  expect tab.is_focused(css("#rack")) and names(tab) == ["Wide", "Hook"]
+  tab.click("Forge")
+  expect opening(tab) == ["3.5 in"] and tab.is_disabled("Undo")
 }
