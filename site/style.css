@@ -90,5 +90,5 @@ button.big { min-height: 2.75rem; font-size: 1.05rem; font-weight: 600; }
   .masthead { column-gap: 0.5rem; }
   .masthead h1 { font-size: 1.3rem; }
   .masthead [role="tablist"] { order: 1; width: 100%; gap: 0; }
-  .masthead [role="tab"] { flex: 1; justify-content: center; }
+  .masthead [role="tab"] { flex: auto; justify-content: center; gap: 0.3rem; padding-inline: 0; font-size: 0.9rem; }
 }

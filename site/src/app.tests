@@ -30,7 +30,7 @@ test "the forge's shortcuts do nothing in another room" {
 test "every room fits a phone" {
   tab = open_tab("/")
   tab.resize(360, 740)
-  for step in ["Forge", "Practice", "Match", "Play Marge"] {
+  for step in ["Forge", "Rack", "Practice", "Match", "Play Marge"] {
     tab.click(step)
     expect not tab.overflows_horizontally(css("html"))
   }
@@ -65,7 +65,7 @@ test "nothing that's pressed at random breaks the page" {
   set_time_limit(120s)
   tab = open_tab("/")
   tab.set_frame_rate(4)
-  tab.click(each("Forge", "Practice", "Match"))
+  tab.click(each("Forge", "Rack", "Practice", "Match"))
   tab.run_random_steps(60)
   wait(1s)
 }

@@ -4,12 +4,16 @@ import icons { Icon }
 import extra/data_table
 import widgets/dialog
 import widgets/toasts
+import ../forge/trials
 import ../forge/workshop
 import ../parts/iron { Thumbnail }
 import ../rooms
+import ../rules/bar { Bar }
+import ../rules/pitch { Pitch }
 import ../rules/rack { Hung, most_shoes }
 import ../rules/stamp
 import ./collection
+import ./figures
 import ./naming
 
 data Line { name: Text, stamp: Text }
@@ -24,27 +28,58 @@ pub view Wall() {
         <button class="link" on.click={rooms.enter(:forge)}>"Back to the forge"</button>
       </p>
     } else {
+      <p class="hint">
+        "Ringers in {trials.throws} throws on each pitch, at the coach's aim. A star marks the best."
+      </p>
       <Shoes/>
     }
   </section>
 }
 
-const columns = [
+fn figure_column(field: Str, label: Str) -> data_table.Column {
+  data_table.column(field, label, sortable: false, numeric: true, has_data: false)
+}
+
+const columns: List<data_table.Column> = [
   data_table.column("name", "Shoe", sortable: false),
-  data_table.column("opening", "Opening", sortable: false, numeric: true, has_data: false),
+  figure_column("opening", "Opening"),
 ]
+  + Pitch.all.map(pitch => figure_column(pitch.name, pitch.title))
+  + [figure_column("overall", "Overall")]
 
 view Shoes() {
+  task work_out_figures {
+    restart on collection.hanging.shoes
+
+    await figures.work_out(copy collection.hanging.shoes)
+  }
+
   live lines =
     collection.hanging.shoes.map(hung => Line { name: hung.name, stamp: stamp.write(hung.bar) })
-  live table = data_table.table(@lines, line => line.stamp, columns, is_paged: false)
+  live table = data_table.table(@lines, line => line.stamp, columns)
 
   <data_table.Table table={@table} label="Hung shoes" class="shoes">
     view cell(line, field) {
       hung = collection.hanging.shoes.first_where(other => other.name == line.name) else return
-      if field == "name" { <Tag hung={hung}/> } else { {iron.opening_text(hung.bar.joints())} }
+      match field {
+        "name" => <Tag hung={hung}/>
+        "opening" => "{iron.opening_text(hung.bar.joints())}"
+        else => <Figure bar={hung.bar} pitch={Pitch.from_name(field)}/>
+      }
     }
   </data_table.Table>
+}
+
+view Figure(bar: Bar, pitch: Pitch?) {
+  if figures.figure_of(bar, pitch) is some(figure) {
+    is_best = figures.best.get(pitch) == some(some(figure))
+    <span class="figure" class.best={is_best} class.overall={pitch is none}>
+      if is_best { <Icon name={icons.star} role="img" aria-label="Best"/> }
+      "{figure}{if pitch is none { "%" } else { "" }}"
+    </span>
+  } else {
+    <span class="waiting" role="img" aria-label="Being worked out">"…"</span>
+  }
 }
 
 view Tag(hung: Hung) {

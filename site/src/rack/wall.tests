@@ -1,4 +1,4 @@
-import test_tabs { BrowserTab, css, open_blank_tab, open_tab }
+import test_tabs { BrowserTab, becomes_true, css, open_blank_tab, open_tab }
 import ../forge/forge { opening, outline }
 import ../rules/patterns { Pattern }
 
@@ -61,8 +61,11 @@ fn column(tab: BrowserTab, number: Int) -> List<Text> {
 }
 
 fn outlines_of(tab: BrowserTab) -> List<Text?> {
-  names(tab)
-    .map(name => tab.attribute(css(`tr:has([aria-label$=": ` + name + `"]) .edge`), "points"))
+  [1, 2, 3].map(row => tab.attribute(css(".shoes tr:nth-child({row}) .edge"), "points"))
+}
+
+pub fn wait_for_figures(tab: BrowserTab) {
+  expect becomes_true(70s, () => tab.count(css(".waiting")) == 0)
 }
 
 test "shoes hang in order, under their trimmed names, and outlast a reload" {

@@ -11,6 +11,10 @@ pub const longest_name = 24
 pub data Hung { name: Text, bar: Bar }
 pub Hung is Json
 
+pub fn Hung.shoe(self) -> Shoe {
+  Shoe.forge(@bar) catch _ { panic("every shoe on a rack passes inspection") }
+}
+
 // `already_hung` and `name_taken` hold the name of the shoe that's in the way.
 pub type Refusal = already_hung(Text) | full | no_name | long_name | name_taken(Text) | gone
 
@@ -120,6 +124,16 @@ pub fn Rack.remove(edit self, bar: Bar) {
   claim identical(@shoes, old @shoes.filter(hung => hung.bar != bar))
 
   @shoes.retain(hung => hung.bar != bar)
+}
+
+// The figure to mark, among those of all the shoes. There's none until they're all known.
+pub fn best_of(figures: [Int?]) -> Int? {
+  claim (result is none) == (figures.is_empty() or figures.has(none))
+  claim if result is some(best) {
+    figures.has(some(best)) and every figure in figures { figure is some(known) and known <= best }
+  }
+
+  if figures.has(none) { none } else { figures.filter_map(figure => figure).max() }
 }
 
 // Each shoe is saved on a line of its own, so that no damage to one makes the others unreadable.

@@ -84,3 +84,10 @@ test "a thirteenth saved shoe is left out" {
   extra = json.encode(Hung { name: "Crab", bar: Pattern.crab.bar() })
   expect names_on(opened("{write(rack_of(a_dozen).shoes)}\n{extra}")) == a_dozen
 }
+
+test best_of {
+  []           => none
+  [0]          => some(0)
+  [64, 74, 61] => some(74)
+  [64, none]   => none
+}
