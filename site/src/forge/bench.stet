@@ -23,7 +23,7 @@ live results = if @latest is some(found) and found.bar == workshop.shoe.bar {
 }
 
 fn watch(trial: Trial) {
-  aims.set_aim(trial.pitch, trial.aim)
+  aims.set_aim(trial.pitch, copy @results.bar, trial.aim)
   rooms.enter(:practice)
   practice.choose(trial.pitch)
 }

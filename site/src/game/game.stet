@@ -105,7 +105,7 @@ view Turn(game: Game) {
         </p>
       } else {
         <p class="hint">{season.pitch.note}</p>
-        <AimSliders pitch={season.pitch}/>
+        <AimSliders pitch={season.pitch} bar={game.contest.entry.shoe.bar}/>
       }
     </div>
     <NextMove game={game}/>

@@ -17,7 +17,7 @@ pub view Lobby() {
       <div class="terms">
         <h2>"One shoe, six pitches"</h2>
         <p class="hint">
-          "This shoe has to serve for the whole match. You each throw twice on every pitch, and you start with the aim that you last used there. "
+          "This shoe has to serve for the whole match. You each throw twice on every pitch, and you start with the aim that you have for it there. "
           <button class="link" on.click={rooms.enter(:forge)}>"Back to the forge"</button>
         </p>
         <ol class="route">

@@ -72,7 +72,8 @@ fn with_luck(aim: Aim) -> Throw { Throw { aim, luck: Random.below(throw.kinds_of
 pub fn throw_shoe() {
   if not @may_throw { return }
   contest = @game?.contest else return
-  exchange = Exchange { own: with_luck(aim_on(@pitch)), reply: with_luck(contest.rival_aim()) }
+  aim = aim_on(@pitch, contest.entry.shoe.bar)
+  exchange = Exchange { own: with_luck(aim), reply: with_luck(contest.rival_aim()) }
   shown = copy @saved_match else return
   if replace_match(shown, Record { ..shown, exchanges: shown.exchanges + [exchange] }) {
     @unseen = 2

@@ -1,4 +1,5 @@
 // The sliders that set a throw, and the judge's report on one.
+import ../rules/bar { Bar }
 import ../rules/pitch { Pitch }
 import ../rules/scoring { Lie }
 import ../rules/throw { Aim, longest, most_turn, shortest, turn_step, widest_line }
@@ -34,8 +35,8 @@ table story_of(fate: Fate) -> Str {
   :missed      => "It never struck a stake."
 }
 
-pub view AimSliders(pitch: Pitch) {
-  live aim = aim_on(pitch)
+pub view AimSliders(pitch: Pitch, bar: Bar) {
+  live aim = aim_on(pitch, bar)
 
   <Slider
     name="Distance"
@@ -43,7 +44,7 @@ pub view AimSliders(pitch: Pitch) {
     amount={@aim.distance}
     low={shortest}
     high={longest}
-    on.slide={set_aim(pitch, Aim { ..@aim, distance: value })}
+    on.slide={set_aim(pitch, bar, Aim { ..@aim, distance: value })}
   />
   <Slider
     name="Turn"
@@ -52,7 +53,7 @@ pub view AimSliders(pitch: Pitch) {
     low={0}
     high={most_turn}
     step={turn_step}
-    on.slide={set_aim(pitch, Aim { ..@aim, turn: value })}
+    on.slide={set_aim(pitch, bar, Aim { ..@aim, turn: value })}
   />
   <Slider
     name="Line"
@@ -60,7 +61,7 @@ pub view AimSliders(pitch: Pitch) {
     amount={@aim.line}
     low={-widest_line}
     high={widest_line}
-    on.slide={set_aim(pitch, Aim { ..@aim, line: value })}
+    on.slide={set_aim(pitch, bar, Aim { ..@aim, line: value })}
   />
 }
 

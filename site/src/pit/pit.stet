@@ -38,9 +38,10 @@ pub view Pit(
   var pointer = 0
 
   fn press(event: PointerEvent) {
-    if aimed is none or event.button != 0 or @drag is not none { return }
+    shoe = aimed else return
+    if event.button != 0 or @drag is not none { return }
     @pointer = event.id
-    (place, target) = (place_of(event), aim_on(pitch).target())
+    (place, target) = (place_of(event), aim_on(pitch, shoe.bar).target())
     @drag = if (target.to_pit(knob_arm) - place).length() < knob_reach {
       :turning
     } else if (target.place - place).length() < 5.0 {
@@ -53,10 +54,12 @@ pub view Pit(
   }
 
   fn follow(event: PointerEvent) {
-    if aimed is none or event.id != @pointer { return }
+    shoe = aimed else return
+    if event.id != @pointer { return }
+    aim = aim_on(pitch, shoe.bar)
     match @drag else return {
-      :moving(offset) => set_aim(pitch, aim_on(pitch).moved_to(place_of(event) + offset))
-      :turning => set_aim(pitch, aim_on(pitch).turned_toward(place_of(event)))
+      :moving(offset) => set_aim(pitch, shoe.bar, aim.moved_to(place_of(event) + offset))
+      :turning => set_aim(pitch, shoe.bar, aim.turned_toward(place_of(event)))
     }
   }
 
@@ -91,8 +94,8 @@ pub view Pit(
 
 // Where the shoe is meant to land, and the patch that it usually lands in.
 view Chalk(shoe: Shoe, pitch: Pitch) {
-  live target = aim_on(pitch).target()
-  live spread = aim_on(pitch).spread().place * 2.0
+  live target = aim_on(pitch, shoe.bar).target()
+  live spread = aim_on(pitch, shoe.bar).spread().place * 2.0
   live knob = @target.to_pit(knob_arm)
 
   <g class="chalk">

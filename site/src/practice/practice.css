@@ -1,4 +1,5 @@
 .pitches { display: grid; grid-template-columns: repeat(6, minmax(0, 1fr)); gap: 0.5rem; }
+.whose { overflow-wrap: anywhere; }
 .side { grid-row: span 2; }
 .room { grid-template-rows: auto 1fr; }
 

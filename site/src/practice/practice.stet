@@ -6,6 +6,7 @@ import ../pit/controls { AimSliders, Report }
 import ../pit/pit { Pit }
 import ../pit/shoes { Thrown }
 import ../pit/scenery { Sign }
+import ../rack/collection
 import ../rules/coach
 import ../rules/pitch { Pitch }
 import ../rules/shoe { Shoe }
@@ -31,14 +32,15 @@ view Session(pitch: Pitch, shoe: Shoe) {
   var ringers = 0
   var last_volley: Volley? = none
 
+  live aim = aim_on(pitch, shoe.bar)
+
   // A volley only says something about the aim that it was thrown with.
-  live shown_volley = if @last_volley?.aim == some(aim_on(pitch)) { @last_volley } else { none }
+  live shown_volley = if @last_volley?.aim == some(@aim) { @last_volley } else { none }
 
   fn throw_one() {
     settle()
     @last_volley = none
-    release =
-      Throw { aim: aim_on(pitch), luck: Random.below(throw.kinds_of_luck) }.release(usual_shake)
+    release = Throw { aim: @aim, luck: Random.below(throw.kinds_of_luck) }.release(usual_shake)
     @flying = Thrown {
       number: @throws,
       shoe,
@@ -50,7 +52,7 @@ view Session(pitch: Pitch, shoe: Shoe) {
   fn throw_volley() {
     settle()
     @latest = none
-    @last_volley = Volley(shoe, pitch, aim_on(pitch), Random.below(throw.kinds_of_luck))
+    @last_volley = Volley(shoe, pitch, @aim, Random.below(throw.kinds_of_luck))
   }
 
   fn settle() {
@@ -76,11 +78,18 @@ view Session(pitch: Pitch, shoe: Shoe) {
       <section class="panel">
         <h2>"{pitch.title}"</h2>
         <p class="hint">{pitch.note}</p>
-        <AimSliders pitch={pitch}/>
+        <AimSliders pitch={pitch} bar={shoe.bar}/>
+        if collection.hanging.find(shoe.bar) is some(hung) {
+          <p class="hint whose">"This aim is just for “{hung.name}”."</p>
+        } else if not collection.hanging.shoes.is_empty() {
+          <p class="hint whose">"This aim is for every shape that isn't on the rack."</p>
+        }
         <button class="primary big" on.click={throw_one()}>"Throw"</button>
         <div class="pair">
           <button on.click={throw_volley()}>"Throw {volley.size}"</button>
-          <button on.click={set_aim(pitch, coach.best_aim(shoe, pitch))}>"Ask the coach"</button>
+          <button on.click={set_aim(pitch, shoe.bar, coach.best_aim(shoe, pitch))}>
+            "Ask the coach"
+          </button>
         </div>
       </section>
       <section class="panel" role="status">

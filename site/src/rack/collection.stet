@@ -1,12 +1,16 @@
 // The player's rack, as it's saved and shared by every tab.
 import storage
 import ../rules/bar { Bar }
-import ../rules/rack { Hung, Rack }
+import ../rules/pitch { Pitch }
+import ../rules/rack { Aims, Hung, Rack }
 import ../rules/shoe { Shoe }
+import ../rules/throw { Aim }
 
 live saved = storage.slot<List<Hung>>("rack", [], from_text: rack.read, to_text: rack.write)
 
 pub live hanging = Rack.of(@saved.value)
+
+pub fn read_again() { @saved.read_again() }
 
 // Every save comes through here. It changes the newest rack, which this tab may not have heard of.
 fn change<R: Owned, E>(make_change: pure fn(edit Rack) -> R fails E) -> R fails E {
@@ -18,7 +22,7 @@ fn change<R: Owned, E>(make_change: pure fn(edit Rack) -> R fails E) -> R fails 
   })
 }
 
-pub fn hang(name: Str, shoe: Shoe) { change(it => it.hang(name, shoe)) }
+pub fn hang(name: Str, shoe: Shoe, shared: Aims) { change(it => it.hang(name, shoe, shared)) }
 
 pub fn rename(bar: Bar, name: Str) { change(it => it.rename(bar, name)) }
 
@@ -29,4 +33,12 @@ pub fn remove(shown: Hung) -> Bool {
     it.remove(shown.bar)
     true
   })
+}
+
+// Returns false if another tab has removed that shoe.
+pub fn set_aims(bar: Bar, aims: [(Pitch, Aim)]) -> Bool {
+  change(it => {
+    for (pitch, aim) in aims { it.set_aim(pitch, bar, aim) }
+  }) catch _ { return false }
+  true
 }

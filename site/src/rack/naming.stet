@@ -1,6 +1,7 @@
 // The forms that name a shoe, as it's hung or afterward.
 import widgets/dialog
 import ../forge/workshop
+import ../pit/aims
 import ../rooms
 import ../rules/rack { Hung, Refusal, longest_name, most_shoes }
 import ./collection
@@ -28,7 +29,7 @@ pub view HangForm() {
 
   fn hang() {
     @refusal = none
-    collection.hang(copy @name, copy workshop.shoe) catch reason {
+    collection.hang(copy @name, copy workshop.shoe, aims.newest_shared()) catch reason {
       @refusal = reason
       return
     }

@@ -49,7 +49,7 @@ const columns: List<data_table.Column> = [
 
 view Shoes() {
   task work_out_figures {
-    restart on collection.hanging.shoes
+    restart on collection.hanging.shoes.map(hung => hung.bar)
 
     await figures.work_out(copy collection.hanging.shoes)
   }
@@ -96,6 +96,14 @@ view Tag(hung: Hung) {
         "Put on the anvil"
       </button>
       <button
+        class="small"
+        aria-label="Use the coach's aims for {hung.name}"
+        disabled={not figures.results_of(hung.bar).is_complete()}
+        on.click={use_coachs_aims(hung)}
+      >
+        "Use the coach's aims"
+      </button>
+      <button
         class="small icon"
         aria-label="Rename {hung.name}"
         on.click={naming.ask_for_name(hung)}
@@ -109,12 +117,20 @@ view Tag(hung: Hung) {
   </div>
 }
 
+// They're the aims that its figures were thrown at.
+fn use_coachs_aims(hung: Hung) {
+  found = figures.results_of(hung.bar).trials.map(trial => (trial.pitch, trial.aim))
+  if collection.set_aims(hung.bar, found) {
+    toasts.show("“{hung.name}” now has the coach's aims on all six pitches.", kind: :success)
+  }
+}
+
 action ask_to_remove(hung: Hung) {
   skip if running
 
   is_sure = await dialog.confirm(
     "Remove “{hung.name}”?",
-    detail: "It will be taken off the rack, and Undo won't hang it again.",
+    detail: "Its aims will be lost, and Undo won't hang it again.",
     accept: "Remove",
     is_destructive: true,
   )

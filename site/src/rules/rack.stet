@@ -1,15 +1,22 @@
-// The shoes that the player has kept, each under a name. A shoe is known by its bar, since no shape
-// hangs twice.
+// The shoes that the player has kept, each under a name and with aims of its own. A shoe is known
+// by its bar, since no shape hangs twice.
 import json { Json }
 import unicode
 import ./bar { Bar }
+import ./pitch { Pitch }
 import ./shoe { Shoe, flaw_of }
+import ./throw { Aim }
 
 pub const most_shoes = 12
 pub const longest_name = 24
 
-pub data Hung { name: Text, bar: Bar }
-pub Hung is Json
+pub data Aims { by_pitch: Map<Pitch, Aim> = Map() }
+pub Aims is Json
+
+fn Aims.on(self, pitch: Pitch) -> Aim { @by_pitch.get(pitch) else Aim {} }
+
+pub data Hung { name: Text, bar: Bar, aims: Aims = Aims {} }
+pub Hung is Json { is_saved = true }
 
 pub fn Hung.shoe(self) -> Shoe {
   Shoe.forge(@bar) catch _ { panic("every shoe on a rack passes inspection") }
@@ -78,16 +85,17 @@ fn Rack.check_name(self, bar: Bar, name: Str) fails Refusal {
   }
 }
 
-pub fn Rack.hang(edit self, typed: Str, shoe: Shoe) fails Refusal {
+// Until it's hung, a shoe has the shared aims, so it starts from those.
+pub fn Rack.hang(edit self, typed: Str, shoe: Shoe, shared: Aims) fails Refusal {
   spec trimmed = unicode.trim(typed)
   claim succeeds == may_hang(old @shoes, shoe.bar, trimmed)
   claim if fails {
     identical(self, old self)
   } else {
-    identical(@shoes, old @shoes + [Hung { name: trimmed, bar: shoe.bar }])
+    identical(@shoes, old @shoes + [Hung { name: trimmed, bar: shoe.bar, aims: shared }])
   }
 
-  @add(Hung { name: unicode.trim(typed), bar: shoe.bar })
+  @add(Hung { name: unicode.trim(typed), bar: shoe.bar, aims: shared })
 }
 
 fn Rack.add(edit self, hung: Hung) fails Refusal {
@@ -124,6 +132,39 @@ pub fn Rack.remove(edit self, bar: Bar) {
   claim identical(@shoes, old @shoes.filter(hung => hung.bar != bar))
 
   @shoes.retain(hung => hung.bar != bar)
+}
+
+pub fn Rack.aim_on(self, pitch: Pitch, bar: Bar, shared: Aims) -> Aim {
+  // A hung shape has its own aim, and every other has the shared one.
+  claim every hung in @shoes {
+    if hung.bar == bar { result == (hung.aims.by_pitch.get(pitch) else Aim {}) }
+  }
+
+  claim if @shoes.all(hung => hung.bar != bar) {
+    result == (shared.by_pitch.get(pitch) else Aim {})
+  }
+
+  if @find(bar) is some(hung) { hung.aims.on(pitch) } else { shared.on(pitch) }
+}
+
+pub fn Rack.set_aim(edit self, pitch: Pitch, bar: Bar, aim: Aim) fails Refusal {
+  claim succeeds == old @shoes.any(hung => hung.bar == bar)
+
+  // No other shoe changes at all, and this one only changes its aim on this pitch.
+  claim @shoes.size == old @shoes.size
+  claim every i, was in old @shoes {
+    if was.bar != bar {
+      identical(@shoes[i], was)
+    } else {
+      @shoes[i].name == was.name and @shoes[i].bar == bar and every other: Pitch {
+        @shoes[i].aims.by_pitch.get(other)
+          == if other == pitch { some(aim) } else { was.aims.by_pitch.get(other) }
+      }
+    }
+  }
+
+  at = @place_of(bar) else fail Refusal.gone
+  @shoes[at].aims.by_pitch[pitch] = aim
 }
 
 // The figure to mark, among those of all the shoes. There's none until they're all known.

@@ -4,7 +4,7 @@ import ./shapes
 fn rack_of(names: [Text]) -> Rack {
   var rack = Rack.of([])
   for i, name in names {
-    rack.hang(name, shapes.any_shoe(i)) catch _ { panic("{name} is refused") }
+    rack.hang(name, shapes.any_shoe(i), Aims {}) catch _ { panic("{name} is refused") }
   }
 
   rack
@@ -17,10 +17,14 @@ fn opened(text: Str) -> Rack { Rack.of(read(text) else panic("any text can be re
 test "a name has 1 to 24 characters as a reader counts them, without the spaces at its ends" {
   letter = each("w", "é", "e\u{301}", "🐴", "🇮🇪")
   var rack = Rack.of([])
-  expect rack.hang(each("", "   ", "\t\u{a0}\u{3000}"), Pattern.crab.shoe()) fails Refusal.no_name
-  expect rack.hang(letter.repeat(25), Pattern.crab.shoe()) fails Refusal.long_name
-  rack.hang("  {letter.repeat(24)} ", Pattern.crab.shoe())
-  rack.hang(letter, Pattern.lyre.shoe())
+  expect rack.hang(
+    each("", "   ", "\t\u{a0}\u{3000}"),
+    Pattern.crab.shoe(),
+    Aims {},
+  ) fails Refusal.no_name
+  expect rack.hang(letter.repeat(25), Pattern.crab.shoe(), Aims {}) fails Refusal.long_name
+  rack.hang("  {letter.repeat(24)} ", Pattern.crab.shoe(), Aims {})
+  rack.hang(letter, Pattern.lyre.shoe(), Aims {})
   expect names_on(rack) == [letter.repeat(24), letter]
 }
 
@@ -28,7 +32,7 @@ test "no two names are alike, in any alphabet, though a shoe may change the case
   (name, alike) =
     each(("Wide", " wIDE"), ("Émile", "éMILE"), ("Émile", "E\u{301}mile"), ("ΟΔΟΣ", "οδος"))
   var rack = rack_of([name, "Hook"])
-  expect rack.hang(alike, Pattern.crab.shoe()) fails Refusal.name_taken(_)
+  expect rack.hang(alike, Pattern.crab.shoe(), Aims {}) fails Refusal.name_taken(_)
   expect rack.rename(shapes.any_shoe(1).bar, alike) fails Refusal.name_taken(_)
   rack.rename(shapes.any_shoe(0).bar, alike)
   expect names_on(rack) == [alike.trim(), "Hook"]
@@ -38,24 +42,25 @@ const a_dozen = List<Text>.filled_by(12, i => "Shoe {i}")
 
 test "a shape that's hung is refused by its name, even when the rack is full" {
   var rack = rack_of(a_dozen)
-  expect rack.hang("", shapes.any_shoe(4)) fails Refusal.already_hung("Shoe 4")
-  expect rack.hang("Crab", Pattern.crab.shoe()) fails Refusal.full
+  expect rack.hang("", shapes.any_shoe(4), Aims {}) fails Refusal.already_hung("Shoe 4")
+  expect rack.hang("Crab", Pattern.crab.shoe(), Aims {}) fails Refusal.full
 
   rack.remove(shapes.any_shoe(4).bar)
   expect rack.rename(shapes.any_shoe(4).bar, "Back") fails Refusal.gone
-  rack.hang("Crab", Pattern.crab.shoe())
+  rack.hang("Crab", Pattern.crab.shoe(), Aims {})
   expect names_on(rack) == a_dozen[..4] + a_dozen[5..] + ["Crab"]
 }
 
-type Move = hang(Pattern, Text) | rename(Pattern, Text) | remove(Pattern)
+type Move = hang(Pattern, Text) | rename(Pattern, Text) | remove(Pattern) | aim(Pattern, Pitch, Aim)
 
-test "a rack reads back as it was written, whatever its names" (moves: List<Move>) {
+test "a rack reads back as it was written, whatever its names and aims" (moves: List<Move>) {
   var rack = rack_of(["a\nb\r\u{2028}\"c\\"])
   for move in moves {
     match move {
-      :hang(pattern, name) => rack.hang(name, pattern.shoe()) catch _ { continue }
+      :hang(pattern, name) => rack.hang(name, pattern.shoe(), Aims {}) catch _ { continue }
       :rename(pattern, name) => rack.rename(pattern.bar(), name) catch _ { continue }
       :remove(pattern) => rack.remove(pattern.bar())
+      :aim(pattern, pitch, aim) => rack.set_aim(pitch, pattern.bar(), aim) catch _ { continue }
     }
   }
 
@@ -71,6 +76,7 @@ test "a saved shoe that's damaged, or that couldn't have been hung, is left out 
     "null",
     line.first_bytes(30),
     line.replace("[", "[99,"),
+    line.replace(`"by_pitch":[]`, `"by_pitch":[["clay",{"distance":9}]]`),
     json.encode(Hung { ..second, bar: Bar.symmetric(List.filled(15, 30)) }),
     json.encode(Hung { ..second, bar: first.bar }),
     json.encode(Hung { ..second, name: "FIRST" }),
