@@ -55,6 +55,8 @@ body {
 
 .panel h2 { font-size: 1.15rem; }
 .page :is(h1, h2, h3, p, ul, ol) { margin: 0; }
+/* A shoe's name may be one long word. */
+dialog, .toast { overflow-wrap: anywhere; }
 .hint { color: var(--muted-foreground); font-size: 0.875rem; }
 
 @media (max-width: 58rem) {
@@ -86,7 +88,7 @@ button.big { min-height: 2.75rem; font-size: 1.05rem; font-weight: 600; }
 .extras { display: flex; gap: 0.25rem; margin-inline-start: auto; }
 .extras [aria-pressed="true"] { background: none; }
 
-@media (max-width: 40rem) {
+@media (max-width: 48rem) {
   .masthead { column-gap: 0.5rem; }
   .masthead h1 { font-size: 1.3rem; }
   .masthead [role="tablist"] { order: 1; width: 100%; gap: 0; }

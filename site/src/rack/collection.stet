@@ -39,6 +39,9 @@ pub fn remove(shown: Hung) -> Bool {
 pub fn set_aims(bar: Bar, aims: [(Pitch, Aim)]) -> Bool {
   change(it => {
     for (pitch, aim) in aims { it.set_aim(pitch, bar, aim) }
-  }) catch _ { return false }
+  }) catch _ {
+    return false
+  }
+
   true
 }

@@ -20,8 +20,8 @@ h2 small { color: var(--muted-foreground); font: 0.875rem var(--font-sans); }
 .best { color: var(--ember); font-weight: 700; }
 .waiting { color: var(--muted-foreground); }
 
-/* On a phone each row is a card, whose figures go four to a line. */
-@media (max-width: 40rem) {
+/* This is where the table makes each row a card. Its figures go four to a line. */
+@media (max-width: 48rem) {
   .shoes :global(tbody tr) { display: grid; grid-template-columns: repeat(4, minmax(0, 1fr)); gap: 0.4rem 0.25rem; }
   .shoes :global(td) { display: grid; grid-column: auto; grid-template-columns: auto; align-content: start; gap: 0; padding: 0; }
   .shoes :global(td::before) { width: auto; margin: 0; padding: 0; font-size: 0.7rem; }

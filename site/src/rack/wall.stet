@@ -1,4 +1,4 @@
-// The room where the hung shoes are seen together.
+// The room where the hung shoes are seen together, and set against each other.
 import fields
 import icons { Icon }
 import extra/data_table
@@ -12,6 +12,8 @@ import ../rules/bar { Bar }
 import ../rules/pitch { Pitch }
 import ../rules/rack { Hung, most_shoes }
 import ../rules/stamp
+import ./arena { Arena }
+import ./bout
 import ./collection
 import ./figures
 import ./naming
@@ -20,6 +22,13 @@ data Line { name: Text, stamp: Text }
 Line is fields.Fields
 
 pub view Wall() {
+  <div class="stage">
+    <Hooks/>
+    <Arena/>
+  </div>
+}
+
+view Hooks() {
   <section id="rack" class="panel" tabindex="-1" aria-label="The rack">
     <h2>"The rack " <small>"{collection.hanging.shoes.size} of {most_shoes}"</small></h2>
     if collection.hanging.shoes.is_empty() {
@@ -29,7 +38,8 @@ pub view Wall() {
       </p>
     } else {
       <p class="hint">
-        "Ringers in {trials.throws} throws on each pitch, at the coach's aim. A star marks the best."
+        "Ringers in {trials.throws} throws on each pitch, at the coach's aim. A star marks the best. "
+        <button class="link" on.click={Window.focus("pick-0")}>"Settle it with a showdown"</button>
       </p>
       <Shoes/>
     }
@@ -49,6 +59,8 @@ const columns: List<data_table.Column> = [
 
 view Shoes() {
   task work_out_figures {
+    // One job at a time leaves each frame room to spare.
+    run while not bout.is_running
     restart on collection.hanging.shoes.map(hung => hung.bar)
 
     await figures.work_out(copy collection.hanging.shoes)

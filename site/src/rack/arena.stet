@@ -1,0 +1,110 @@
+// Where two shoes are picked for a showdown, and its result is shown.
+import fields
+import extra/data_table
+import ../parts/iron { Thumbnail }
+import ../rules/pitch { Pitch }
+import ../rules/showdown { Showdown, convincing_wins, match_count }
+import ../rules/stamp
+import ./bout
+import ./collection
+
+pub view Arena() {
+  <section class="panel arena" aria-label="A showdown">
+    <div class="setup">
+      <h2>"A showdown"</h2>
+      <p class="hint">
+        "Two shoes play {match_count} whole matches, at the coach's aims and with the same luck. It takes {convincing_wins} wins to be called the better."
+      </p>
+      <Picker place={0} label="First shoe"/>
+      <Picker place={1} label="Second shoe"/>
+      // One button starts and stops it, so it keeps the focus. A double click would do both.
+      <button class="primary big" on.click={if event.click_count <= 1 { start_or_stop() }}>
+        if bout.is_running { "Stop" } else { "Start the showdown" }
+      </button>
+    </div>
+    <div class="outcome">
+      <p class="verdict" role="status">{standing()}</p>
+      if bout.stage is :held(held) {
+        if held.is_over() { <Figures held={held}/> } else { <Progress held={held}/> }
+      }
+    </div>
+  </section>
+}
+
+fn start_or_stop() {
+  if bout.is_running { bout.stop() } else { bout.start() }
+}
+
+fn standing() -> Text {
+  match bout.stage {
+    :ready => "Which is the better?"
+    :stopped => "Stopped, with no result"
+    :cleared => "A shoe was changed or removed, so there's no result"
+    :held(held) if not held.is_over() => "Under way"
+    :held(held) => match held.call() {
+      :first => "{bout.name_of(bout.picks[0])} is the better"
+      :second => "{bout.name_of(bout.picks[1])} is the better"
+      :too_close => "Too close to call"
+    }
+  }
+}
+
+view Picker(place: Int, label: Str) {
+  live pick = bout.picks[place]
+  live choice: Text = @pick.map(stamp.write) else "anvil"
+
+  <div class="picker">
+    <Thumbnail joints={bout.shoe_of(@pick).joints}/>
+    <select
+      id="pick-{place}"
+      aria-label={label}
+      value={@choice}
+      on.change={bout.choose(place, stamp.read(value))}
+    >
+      <option value="anvil">{bout.name_of(none)}</option>
+      for hung in collection.hanging.shoes key stamp.write(hung.bar) {
+        <option value={stamp.write(hung.bar)}>{hung.name}</option>
+      }
+    </select>
+  </div>
+}
+
+view Progress(held: Showdown) {
+  live (done, all, what) = if held.played == 0 {
+    (held.aims_found(), 2 * Pitch.all.size, "aims found by the coach")
+  } else {
+    (held.played, match_count, "matches played")
+  }
+
+  <progress aria-label={@what} value={@done} max={@all}></progress>
+  <p class="hint progress">"{@done} of {@all} {@what}"</p>
+}
+
+data Line { title: Text, first: Int, second: Int }
+Line is fields.Fields
+
+view Figures(held: Showdown) {
+  live lines: List<Line> = [
+    Line { title: "Wins", first: held.first.wins, second: held.second.wins },
+  ]
+    + Pitch.all.map(pitch => Line {
+      title: "{pitch.title} points",
+      first: held.first.points[Int(pitch)],
+      second: held.second.points[Int(pitch)],
+    })
+
+  live columns = [
+    data_table.column("title", "In {match_count} matches", sortable: false),
+    data_table.column("first", bout.name_of(bout.picks[0]), sortable: false),
+    data_table.column("second", bout.name_of(bout.picks[1]), sortable: false),
+  ]
+  live table = data_table.table(@lines, line => line.title, @columns)
+
+  <data_table.Table table={@table} label="The result" cards={false} class="result">
+    view cell(line, field) {
+      is_ahead = (field == "first" and line.first > line.second)
+        or (field == "second" and line.second > line.first)
+      <span class.ahead={is_ahead}>{@table.cell_text(line, field)}</span>
+    }
+  </data_table.Table>
+}
