@@ -26,10 +26,10 @@ pub live best: Map<Pitch?, Int?> = Map.of(
   pitch => (pitch, rack.best_of(collection.hanging.shoes.map(hung => figure_of(hung.bar, pitch)))),
 )
 
-// Goes on from where it was last stopped.
-pub fn work_out(shoes: List<Hung>) {
+// Goes on from where it was last stopped. A full rack takes a while, so one shoe can go first.
+pub fn work_out(shoes: List<Hung>, first: Bar) {
   @found.retain((bar, _) => shoes.any(hung => hung.bar == bar))
-  for hung in shoes {
+  for hung in shoes.sorted_by(other => other.bar != first) {
     var so_far = results_of(hung.bar)
     for pitch in Pitch.all[so_far.trials.size..] {
       so_far.trials.push(await try_on(hung.shoe(), pitch))

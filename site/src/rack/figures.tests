@@ -1,6 +1,6 @@
 import test_tabs { BrowserTab, css, wait }
 import ../rules/patterns { Pattern }
-import ./wall { open_rack, open_three, remove_shoe, wait_for_figures }
+import ./wall { open_rack, open_three, put_on_anvil, remove_shoe, wait_for_figures }
 
 with test_tabs
 
@@ -40,4 +40,12 @@ test "shoes that tie for the best are all marked" {
   ])
   wait_for_figures(tab)
   expect tab.texts(css(".shoes td:nth-child(6) .best")) == ["0", "0"]
+}
+
+test "the shoe on the anvil gets its figures, and the coach's aims, ahead of its turn" {
+  tab = open_three()
+  put_on_anvil(tab, "Hook")
+  wait(2s)
+  expect in_row(tab, 3, "figure") == "78 79 61 17 79 42 59%" and in_row(tab, 2, "figure") == ""
+  expect tab.is_enabled("Use the coach's aims for Hook")
 }

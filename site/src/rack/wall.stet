@@ -61,9 +61,9 @@ view Shoes() {
   task work_out_figures {
     // One job at a time leaves each frame room to spare.
     run while not bout.is_running
-    restart on collection.hanging.shoes.map(hung => hung.bar)
+    restart on collection.hanging.shoes.map(hung => hung.bar), workshop.shoe.bar
 
-    await figures.work_out(copy collection.hanging.shoes)
+    await figures.work_out(copy collection.hanging.shoes, first: copy workshop.shoe.bar)
   }
 
   live lines =
