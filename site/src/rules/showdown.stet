@@ -28,7 +28,11 @@ pub type Contender {
   pub readonly points: [Int; 6] = [0; 6],
 }
 
-fn Contender.new(shoe: Shoe) -> Contender { Contender { shoe, search: Search(shoe, pitch_of(0)) } }
+fn Contender.new(shoe: Shoe) -> Contender {
+  claim result.wins == 0
+
+  Contender { shoe, search: Search(shoe, pitch_of(0)) }
+}
 
 fn Contender.is_coached(self) -> Bool { @aims.size == Pitch.all.size }
 
@@ -127,26 +131,47 @@ pub fn Showdown.call(self) -> Call {
   if @second.wins >= convincing_wins { :second } else { :too_close }
 }
 
-spec fn after(steps: Size, first: Shoe, second: Shoe) -> Showdown {
-  if steps == 0 { Showdown(first, second) } else { after(steps - 1, first, second).next() }
+spec fn are_swapped(straight: Showdown, swapped: Showdown) -> Bool {
+  identical(straight.first, swapped.second)
+    and identical(straight.second, swapped.first)
+    and straight.played == swapped.played
 }
 
-// At every step, swapping the shoes swaps everything: the aims, the wins and each pitch's points.
-pub proof fn swapping_swaps_every_figure(steps: Size, one: Shoe, other: Shoe) {
-  spec straight = after(steps, one, other)
-  spec swapped = after(steps, other, one)
-  claim identical(straight.first, swapped.second) and identical(straight.second, swapped.first)
-  claim straight.played == swapped.played
-
-  if steps > 0 { swapping_swaps_every_figure(steps - 1, one, other) }
+// Whether these are the stages of a showdown between the two shoes, from its start.
+spec fn is_run(stages: [Showdown], one: Shoe, other: Shoe) -> Bool {
+  every i, stage in stages {
+    if i == 0 {
+      Showdown(one, other) returns _ and identical(stage, Showdown(one, other))
+    } else {
+      stages[i - 1].next() returns _ and identical(stage, stages[i - 1].next())
+    }
+  }
 }
 
-pub proof fn a_shape_is_level_with_itself(steps: Size, one: Shoe, twin: Shoe) {
-  require one.bar == twin.bar
+// At every stage, swapping the shoes swaps everything: the aims, the wins and each pitch's points.
+pub proof fn swapping_swaps_every_figure(
+  one: Shoe,
+  other: Shoe,
+  straight: [Showdown],
+  swapped: [Showdown],
+  at: Size,
+) {
+  require is_run(straight, one, other) and is_run(swapped, other, one)
+  require at < straight.size and at < swapped.size
 
-  spec held = after(steps, one, twin)
+  claim are_swapped(straight[at], swapped[at])
+
+  if at > 0 {
+    swapping_swaps_every_figure(one, other, straight, swapped, at - 1)
+  }
+}
+
+pub proof fn a_shape_is_level_with_itself(one: Shoe, twin: Shoe, stages: [Showdown], at: Size) {
+  require one.bar == twin.bar and is_run(stages, one, twin) and at < stages.size
+
+  spec held = stages[at]
   claim held.first.wins == held.second.wins and held.first.points == held.second.points
   claim held.call() == :too_close
 
-  swapping_swaps_every_figure(steps, one, twin)
+  swapping_swaps_every_figure(one, twin, stages, stages, at)
 }

@@ -80,3 +80,11 @@ test "275 wins make a shoe the better, and 274 don't" {
 
   expect showdown.call() == call
 }
+
+test "a shoe that can't be rung still finishes every match against itself" {
+  set_time_limit(120s)
+  knot = shapes.any_shoe(2)
+  expect coach.volley(knot, :clay, coach.best_aim(knot, :clay), 100, 0)
+    .all(shot => shot.lie != :ringer)
+  expect tallies_of(settled(knot, knot)).map(tally => tally.wins) == [250, 250]
+}
