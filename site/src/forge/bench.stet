@@ -4,10 +4,7 @@ import ../pit/scenery { Sign }
 import ../pit/tally { FateBar, FateKey, ringers_among }
 import ../practice/practice
 import ../rooms
-import ../rules/coach { Search }
 import ../rules/pitch { Pitch }
-import ../rules/throw { Aim }
-import ../rules/verdict { Fate }
 import ./trials { Results, Trial, throws, try_on }
 import ./workshop
 

@@ -1,6 +1,7 @@
 import test_tabs { BrowserTab, becomes_true, css, open_tab, wait }
 import ../rules/coach { s_for_clay, s_for_sand }
 import ../rules/patterns { Pattern }
+import ../rules/throw { Aim }
 
 with test_tabs
 

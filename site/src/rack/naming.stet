@@ -17,8 +17,10 @@ fn explain(refusal: Refusal) -> Text {
   }
 }
 
+// This outlasts a visit to the rack, as when room has to be made there.
+var new_name = ""
+
 pub view HangForm() {
-  var name = ""
   var refusal: Refusal? = none
 
   task forget_refusal {
@@ -29,17 +31,17 @@ pub view HangForm() {
 
   fn hang() {
     @refusal = none
-    collection.hang(copy @name, copy workshop.shoe, aims.newest_shared()) catch reason {
+    collection.hang(copy @new_name, copy workshop.shoe, aims.newest_shared()) catch reason {
       @refusal = reason
       return
     }
 
-    @name = ""
+    @new_name = ""
   }
 
   <form class="panel" aria-label="Keep this shoe" on.submit={hang()}>
     <div class="entry">
-      <NameField name={edit @name} refusal={edit @refusal} placeholder="Name this shoe"/>
+      <NameField name={edit @new_name} refusal={edit @refusal} placeholder="Name this shoe"/>
       <button>"Hang it"</button>
     </div>
     <div role="status">

@@ -150,7 +150,7 @@ test "a shape that's hung, a bad name and a thirteenth shoe are each refused, wi
 
   remove_shoe(tab, "Hook")
   tab.click("Forge")
-  expect try_to_hang(tab, "9") == []
+  tab.click("Hang it")
   tab.reload()
   expect names(tab)
     == ["Old faithful", "WIDE", "x".repeat(24)] + List<Text>.filled_by(9, i => "{i + 1}")
@@ -166,4 +166,19 @@ test "removing asks first, works by keyboard, and leaves the anvil as it is" {
   expect tab.is_focused(css("#rack")) and names(tab) == ["Wide", "Hook"]
   tab.click("Forge")
   expect opening(tab) == ["3.5 in"] and tab.is_disabled("Undo")
+}
+
+test "a double click removes one shoe, and asks about no other" {
+  tab = open_three()
+  tab.resize(each(1280, 390), 800)
+  tab.double_click("Remove Wide")
+  tab.double_click("Remove")
+  expect tab.count(css("dialog")) == 0 and names(tab) == ["Old faithful", "Hook"]
+}
+
+test "nothing that's pressed at random breaks a rack that has shoes" {
+  set_time_limit(120s)
+  tab = open_three()
+  tab.set_frame_rate(4)
+  tab.run_random_steps(60)
 }
