@@ -7,14 +7,16 @@ and this one has only been tried in Chromium.
 - **Forge.** Drag the grips on an 18-inch bar, or focus one and use the arrow keys. After each bend,
   the shoe is thrown 100 times on each of six pitches, and you see what got better or worse.
   "Challenge a friend" copies a link that holds the shoe.
+- **Rack.** Name a shoe at the forge to hang it. The rack shows up to 12 side by side, with the best
+  of each figure marked, and holds a showdown between any two, or against the anvil's.
 - **Practice.** Set a throw's distance, turn and line, with the sliders or by dragging the chalk
   outline. Watch one throw in slow motion, throw 100 at once, or ask the coach for an aim. Each pitch
-  remembers yours.
+  remembers yours, and a hung shoe has its own.
 - **Match.** Take one shoe over sand, clay, hardpan, a fence post and two pitches with two stakes,
   against one of three rivals or a friend's shoe.
 
-The shoe, its steps for Undo and Redo, the aims and the match are kept in the browser. To run it,
-with Node 22.15 or later:
+The shoe, its steps for Undo and Redo, the rack, the aims and the match are kept in the browser. To
+run it, with Node 22.15 or later:
 
     stet run --watch    # serves it at http://127.0.0.1:8080
     stet test           # runs the tests, some of them in Chromium
@@ -75,6 +77,20 @@ The brief and the tickets left these open, so they're choices:
 - A throw is saved as it's released, so reloading doesn't take it back.
 - There's one match at a time, which all tabs share. A throw or a concession does nothing if another
   tab has changed the match first. A friend's link waits until the match is over, and the page says so.
+- A name's characters are counted as a reader sees them, so an emoji or an accented letter is one.
+  Accents tell two names apart. Two shapes are the same only if every bend is, so a mirror image isn't.
+- A shape that's already hung is the first reason given for a refusal, then a full rack, then the name.
+- Of two saved shoes with the same name or shape, the later counts as damaged. A shoe that's left out
+  is gone from the rack for good once that's next saved. Removing a shoe forgets its aims.
+- A removal does nothing if another tab renames that shoe before it's confirmed.
+- The rack's figures aren't saved. They're worked out while it's on show, the anvil's shoe first, at
+  about 2 seconds a shoe or 5 for an S. "Use the coach's aims" is greyed out until a shoe has them.
+  The best is marked once every shoe has that figure, and goes by the number that's shown.
+- A showdown's matches come in 250 pairs, in which the shoes change places and the luck stays. An extra
+  inning's points count for its pitch. It takes about 7 seconds, or 14 with an S.
+- A showdown belongs to its tab, and isn't saved. It goes on in every room, but waits while the tab is
+  hidden or the bar is being pulled. Stopping it or picking another shoe leaves no result, and renaming
+  one changes only the name.
 
 ## What's proved
 
@@ -114,6 +130,22 @@ it passes to the rules.
 - **A saved match** is taken up with the shoes that were entered, its rival's own hand, and all of
   its throws in order, up to a win. It's set aside only if a bar fails inspection. Writing it to
   storage and reading it back is only tested.
+- **The rack** never has over 12 shoes, a shape that inspection would refuse, the same shape twice, or
+  names that are empty, too long or alike, whatever is saved. Hanging and renaming are refused for
+  nothing else, except a shoe that's gone, and a refusal changes nothing. A new shoe comes last, and
+  renaming or removing one changes no other. A saved list that keeps these rules opens exactly as it
+  is. Writing it as text, passing over just the damaged shoes, and giving the right reason are only
+  tested. Counting characters and ignoring case are left to Stet's library.
+- **Aims.** The rack gives a hung shape its own aim, and any other the shared one. A shoe is hung with
+  the aims that it's given. Setting its aim on one pitch changes nothing else on the rack. Which shoe
+  the page asks about, and saving the shared set, are only tested.
+- **The best figure** is the highest, and there's none until all are known. Marking it is only tested.
+- **A showdown** is given nothing but two shoes, and keeps them. At every stage, swapping them swaps
+  the wins and each pitch's points, and a shape against itself is exactly level. A match is played
+  until its card has a winner, the wins add up to the matches played, and it's over at 500. A shoe is
+  called the better exactly when it has 275 wins or more. That every match ends, that each shoe gets
+  the coach's aims and the player's hand, and that wins and points go to the right shoe and pitch are
+  only tested, against 500 matches played plainly.
 - **The coach's list of turns** has no gap of over 20 degrees, all the way round, for a bar that's found
   to cross the line between its tips. Finding that, and throwing each turn, are only tested.
 - **A shoe that starts clear of the stakes** is never more than a hundredth of an inch into one at
@@ -139,7 +171,8 @@ It's checked at run time, and not proved, that no number overflows and every len
   second finger, reloads, two tabs at once and a phone's screen. They judge the drawn shoe afresh, and
   rescore the card from its words. On each pitch, and in extra innings, they check the stakes that are
   drawn, the aims that are saved, and where both shoes rest. Drawn runs of bends, Undos and reloads in
-  two tabs are compared with a plain list of steps.
+  two tabs are compared with a plain list of steps, and runs of hanging, aiming and removing with a
+  plain map. Tests also read back the rack and a showdown, and check when that stops.
 
 Nothing tests how it sounds, or how long a frame takes. A browser has no lock on its storage, so one
 of two saves that are made within milliseconds in different tabs may be lost. A browser that's killed,
@@ -148,10 +181,11 @@ and not closed, can lose its last minute of saves.
 ## The code
 
 site/src/rules has no state or views, and its shapes.tests makes odd shoes for the other tests.
-forge, practice and game are the three rooms, pit draws a pitch and plays a throw for the last two,
-and parts draws the iron and stops a double click from landing on the next screen.
+forge, rack, practice and game are the four rooms, pit draws a pitch and plays a throw for the last
+two, and parts draws the iron and stops a double click from landing on the next screen.
 
 It uses Stet's look, icons, tabs, dialogs, toasts, shortcuts and extra/data_table. It leaves out
 tooltips, since everything is explained on the page. extra/undo's steps can't be saved, so it only
 serves as the model in history.tests. The forge's results are buttons with bars in them, so they
-aren't a data table.
+aren't a data table. It leaves out menus and the combobox too: a hung shoe's four buttons fit in its
+row, and a plain select holds a showdown's 13 choices.
