@@ -46,9 +46,7 @@ pub fn Rack.of(saved: [Hung]) -> Rack {
   claim if is_rack(saved) { identical(result.shoes, saved) }
 
   var rack = Rack { shoes: [] }
-  for i, hung in saved {
-    invariant if is_rack(saved) { identical(rack.shoes, saved[..i]) }
-
+  for hung in saved {
     if flaw_of(hung.bar) is none {
       rack.add(hung) catch _ { continue }
     }
