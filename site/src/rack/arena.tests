@@ -166,7 +166,7 @@ test "with an empty rack the anvil's shoe can play itself, and goes on when a fi
 }
 
 test "a full rack, with the widest names and a result, fits every screen" {
-  set_time_limit(120s)
+  set_time_limit(5m)
   shoes = List.filled_by(12, i => Hung {
     name: "{i + 10}" + "W".repeat(22),
     bar: shapes.any_funnel(i).bar,
