@@ -11,7 +11,8 @@ and this one has only been tried in Chromium.
   of each figure marked, and holds a showdown between any two, or against the anvil's.
 - **Practice.** Set a throw's distance, turn and line, with the sliders or by dragging the chalk
   outline. Watch one throw in slow motion, throw 100 at once, or ask the coach for an aim. Each pitch
-  remembers yours, and a hung shoe has its own.
+  remembers yours, and a hung shoe has its own. The "Shoe" list picks a hung shoe to throw, here or
+  in a match, and leaves the anvil alone.
 - **Match.** Take one shoe over sand, clay, hardpan, a fence post and two pitches with two stakes,
   against one of three rivals or a friend's shoe.
 
@@ -60,6 +61,14 @@ run it, with Node 22.15 or later:
 14. The rack and its aims outlast a reload, and all tabs share them. A saved shoe that's damaged or
     fails inspection is left out, and the others still open. When storage is full, the rack works
     until the page is closed.
+15. Practice and Match have a list called "Shoe", unless the rack is empty. It offers the anvil's shoe,
+    and then the hung ones in order. The picked shoe is shown, aimed and thrown, and the shoe that's
+    thrown is always the one whose outline and aim the pit showed. Picking changes no shape or saved
+    aim, nor Mirror, Undo or Redo. In practice, picking another shape keeps the pitch, clears the pit
+    and starts the count over, even with a shoe in the air.
+16. Both rooms share the pick, which belongs to its tab and isn't saved. It starts as the anvil's shoe,
+    and goes back to that when the player enters the forge or clicks "Put on the anvil" in that tab,
+    or the picked shoe is removed in any tab. Renaming changes only the name.
 
 The brief and the tickets left these open, so they're choices:
 
@@ -91,6 +100,10 @@ The brief and the tickets left these open, so they're choices:
 - A showdown belongs to its tab, and isn't saved. It goes on in every room, but waits while the tab is
   hidden or the bar is being pulled. Stopping it or picking another shoe leaves no result, and renaming
   one changes only the name.
+- The Match room has its list where a rival is chosen, and not during a match, since one shoe serves
+  for all of it (rule 5). A pick that's made in practice meanwhile is for the next match.
+- Picking the hung shoe that's also on the anvil keeps the pit and the count, since it's the same shape.
+  A removed shoe that's hung again isn't picked again.
 
 ## What's proved
 
