@@ -3,7 +3,7 @@
 .outcome { align-content: center; width: min(100%, 34rem); margin-inline: auto; text-align: center; }
 
 .picker { display: grid; grid-template-columns: auto minmax(0, 1fr); gap: 0.75rem; align-items: center; }
-.picker select, progress { width: 100%; }
+progress { width: 100%; }
 .verdict { font: 1.35rem/1.3 var(--font-heading); text-wrap: balance; overflow-wrap: anywhere; }
 .progress { font-variant-numeric: tabular-nums; }
 

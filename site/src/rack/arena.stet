@@ -4,9 +4,8 @@ import extra/data_table
 import ../parts/iron { Thumbnail }
 import ../rules/pitch { Pitch }
 import ../rules/showdown { Showdown, convincing_wins, match_count }
-import ../rules/stamp
 import ./bout
-import ./collection
+import ./picks { ShoeSelect, name_of, shoe_of }
 
 pub view Arena() {
   <section class="panel arena" aria-label="A showdown">
@@ -42,8 +41,8 @@ fn standing() -> Text {
     :cleared => "A shoe was changed or removed, so there's no result"
     :held(held) if not held.is_over() => "Under way"
     :held(held) => match held.call() {
-      :first => "{bout.name_of(bout.picks[0])} is the better"
-      :second => "{bout.name_of(bout.picks[1])} is the better"
+      :first => "{name_of(bout.picks[0])} is the better"
+      :second => "{name_of(bout.picks[1])} is the better"
       :too_close => "Too close to call"
     }
   }
@@ -51,21 +50,15 @@ fn standing() -> Text {
 
 view Picker(place: Int, label: Str) {
   live pick = bout.picks[place]
-  live choice: Text = @pick.map(stamp.write) else "anvil"
 
   <div class="picker">
-    <Thumbnail joints={bout.shoe_of(@pick).joints}/>
-    <select
+    <Thumbnail joints={shoe_of(@pick).joints}/>
+    <ShoeSelect
       id="pick-{place}"
       aria-label={label}
-      value={@choice}
-      on.change={bout.choose(place, stamp.read(value))}
-    >
-      <option value="anvil">{bout.name_of(none)}</option>
-      for hung in collection.hanging.shoes key stamp.write(hung.bar) {
-        <option value={stamp.write(hung.bar)}>{hung.name}</option>
-      }
-    </select>
+      pick={@pick}
+      on.pick={bout.choose(place, value)}
+    />
   </div>
 }
 
@@ -95,8 +88,8 @@ view Figures(held: Showdown) {
 
   live columns = [
     data_table.column("title", "In {match_count} matches", sortable: false),
-    data_table.column("first", bout.name_of(bout.picks[0]), sortable: false),
-    data_table.column("second", bout.name_of(bout.picks[1]), sortable: false),
+    data_table.column("first", name_of(bout.picks[0]), sortable: false),
+    data_table.column("second", name_of(bout.picks[1]), sortable: false),
   ]
   live table = data_table.table(@lines, line => line.title, @columns)
 

@@ -1,12 +1,8 @@
 // The two shoes that are picked for a showdown, and how it stands. None of it is saved.
 import ../forge/workshop
-import ../rules/bar { Bar }
-import ../rules/shoe { Shoe }
 import ../rules/showdown { Showdown }
 import ./collection
-
-// A hung shoe's bar, or none for whatever is on the anvil.
-pub type Pick = Bar?
+import ./picks { Pick, shoe_of, still_hung }
 
 // It's `cleared` when one of its shoes has been changed or removed.
 pub type Stage = ready | held(Showdown) | stopped | cleared
@@ -14,28 +10,10 @@ pub type Stage = ready | held(Showdown) | stopped | cleared
 var chosen: List<Pick>? = none
 pub var stage = Stage.ready
 
-// The anvil takes the place of a shoe that's been removed.
-pub live picks: List<Pick> = (@chosen else [collection.hanging.shoes.first()?.bar, none]).map(
-  pick => collection.hanging.find(try pick)?.bar
-)
+pub live picks: List<Pick> =
+  (@chosen else [collection.hanging.shoes.first()?.bar, none]).map(pick => still_hung(pick))
 
 pub live is_running = @stage is :held(showdown) and not showdown.is_over()
-
-pub fn shoe_of(pick: Pick) -> Shoe {
-  if pick is some(bar) and collection.hanging.find(bar) is some(hung) {
-    hung.shoe()
-  } else {
-    workshop.shoe
-  }
-}
-
-pub fn name_of(pick: Pick) -> Text {
-  if pick is some(bar) and collection.hanging.find(bar) is some(hung) {
-    hung.name
-  } else {
-    "The anvil's shoe"
-  }
-}
 
 pub fn choose(place: Int, pick: Pick) {
   var both = copy @picks
