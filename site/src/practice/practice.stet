@@ -1,8 +1,8 @@
 // The yard where the shoe can be thrown at any pitch, with nothing at stake.
-import ../forge/workshop
 import ../parts/iron
 import ../pit/aims { aim_on, set_aim }
 import ../pit/controls { AimSliders, Report }
+import ../pit/picked { ShoeList }
 import ../pit/pit { Pit }
 import ../pit/shoes { Thrown }
 import ../pit/scenery { Sign }
@@ -17,12 +17,16 @@ import ./volley { Scatter, Summary, Volley }
 var pitch = Pitch.backyard
 
 pub view Practice() {
-  // The count of ringers starts over for another pitch or another shoe.
-  <Session
-    key="{@pitch.name} {iron.center_line(workshop.shoe.joints)}"
-    pitch={@pitch}
-    shoe={workshop.shoe}
-  />
+  <div class="stage">
+    // The list is outside the session, so that it keeps the focus after a pick.
+    <ShoeList/>
+    // The count of ringers starts over for another pitch or another shoe.
+    <Session
+      key="{@pitch.name} {iron.center_line(picked.shoe.joints)}"
+      pitch={@pitch}
+      shoe={picked.shoe}
+    />
+  </div>
 }
 
 view Session(pitch: Pitch, shoe: Shoe) {

@@ -7,6 +7,7 @@ import widgets/toasts
 import ../forge/trials
 import ../forge/workshop
 import ../parts/iron { Thumbnail }
+import ../pit/picked
 import ../rooms
 import ../rules/bar { Bar }
 import ../rules/pitch { Pitch }
@@ -103,7 +104,7 @@ view Tag(hung: Hung) {
         class="small"
         aria-label="Put on the anvil: {hung.name}"
         aria-pressed={hung.bar == workshop.shoe.bar}
-        on.click={workshop.start_from(hung.bar)}
+        on.click={take_to_anvil(hung)}
       >
         "Put on the anvil"
       </button>
@@ -127,6 +128,11 @@ view Tag(hung: Hung) {
       </button>
     </div>
   </div>
+}
+
+fn take_to_anvil(hung: Hung) {
+  workshop.start_from(hung.bar)
+  picked.back_to_anvil()
 }
 
 // They're the aims that its figures were thrown at.

@@ -1,0 +1,186 @@
+import test_tabs { BrowserTab, becomes_true, css, open_tab, wait }
+import ../forge/forge { opening }
+import ../parts/iron
+import ../rack/wall { hang_pattern, open_three, put_on_anvil, remove_shoe, try_to_rename }
+import ../rules/patterns { Pattern }
+
+with test_tabs
+
+const anvil = "The anvil's shoe"
+const usual_aim: List<Text> = ["39 ft 2 in", "1.25 turns", "Straight"]
+
+fn hang_three() -> BrowserTab {
+  tab = open_tab("/")
+  for (pattern, name) in [("Farrier", "Old faithful"), ("Half moon", "Wide"), ("Crook", "Hook")] {
+    hang_pattern(tab, pattern, name)
+  }
+
+  tab
+}
+
+fn practice_with_league(tab: BrowserTab) -> BrowserTab {
+  tab.set_frame_rate(4)
+  for step in ["Forge", "League", "Practice"] { tab.click(step) }
+  tab
+}
+
+// The ticket's cases begin like this. Those that don't need Wide's aims skip the wait for them.
+fn open_coached() -> BrowserTab {
+  tab = hang_three()
+  tab.click("Rack")
+  expect becomes_true(70s, () => tab.is_enabled("Use the coach's aims for Wide"))
+  tab.click("Use the coach's aims for Wide")
+  practice_with_league(tab)
+}
+
+fn open_practice() -> BrowserTab { practice_with_league(open_three()) }
+
+fn choices(tab: BrowserTab) -> List<Text> { tab.texts(css(".shoe-list option")) }
+
+fn picked_name(tab: BrowserTab) -> Text {
+  tab.texts(css(".shoe-list option[value='{tab.value("Shoe")}']")).join("")
+}
+
+fn settings(tab: BrowserTab) -> List<Text> { tab.texts(css(".slider b")) }
+
+fn drawn(tab: BrowserTab, selector: Str) -> Pattern? {
+  points = try tab.attribute(css(selector), "points")
+  Pattern.all.first_where(pattern => iron.center_line(pattern.bar().joints()) == points)
+}
+
+fn chalk(tab: BrowserTab) -> Pattern? { drawn(tab, ".chalk .outline") }
+
+fn throw_and_wait(tab: BrowserTab) {
+  tab.click("Throw")
+  expect becomes_true(10s, () => tab.count(css(".flying")) == 0)
+}
+
+// What follows "0 ringers from", if there's a count.
+fn throws(tab: BrowserTab) -> List<Text> {
+  tab.texts(css(".count")).filter_map(text => text.cut_text(" from ").1.map(rest => Text(rest)))
+}
+
+test "the list offers the anvil's shoe and then the rack's, each with its outline and aim" {
+  set_time_limit(120s)
+  tab = open_coached()
+  expect choices(tab) == [anvil, "Old faithful", "Wide", "Hook"] and picked_name(tab) == anvil
+  expect settings(tab) == usual_aim
+  tab.type("Shoe", "Wide")
+  expect chalk(tab) == some(:moon) and settings(tab) == ["38 ft 7 in", "1.25 turns", "2.0 in left"]
+  tab.type("Shoe", anvil)
+  expect chalk(tab) == some(:league) and settings(tab) == usual_aim
+}
+
+test "a pick keeps the pitch, and the coach aims the picked shoe alone" {
+  set_time_limit(120s)
+  tab = open_coached()
+  tab.click("Hardpan Hill")
+  tab.type("Shoe", "Hook")
+  tab.click("Ask the coach")
+  expect settings(tab) == ["39 ft 2 in", "1.17 turns", "1.0 in right"]
+  tab.type("Shoe", "Wide")
+  expect tab.texts(css("h2")) == ["Hardpan Hill"]
+  expect settings(tab) == ["38 ft 7 in", "1.25 turns", "3.0 in left"]
+  for name in ["Old faithful", anvil] {
+    tab.type("Shoe", name)
+    expect settings(tab) == usual_aim
+  }
+
+  tab.type("Shoe", "Wide")
+  tab.reload()
+  for step in ["Practice", "Hardpan Hill"] { tab.click(step) }
+  expect picked_name(tab) == anvil
+  tab.type("Shoe", "Hook")
+  expect settings(tab) == ["39 ft 2 in", "1.17 turns", "1.0 in right"]
+}
+
+test "picking another shape in mid-flight clears the pit, and starts the count over" {
+  set_time_limit(120s)
+  tab = open_practice()
+  tab.type("Shoe", "Hook")
+  for _ in 0..2 { throw_and_wait(tab) }
+  expect throws(tab) == ["2 throws"] and drawn(tab, ".pit .resting .edge") == some(:crook)
+  tab.click("Throw")
+  wait(500ms)
+  expect tab.count(css(".flying")) == 1
+  tab.type("Shoe", "Wide")
+  for _ in 0..2 {
+    expect tab.count(css(".flying, .resting, .report, .count")) == 0
+    wait(10s)
+  }
+
+  throw_and_wait(tab)
+  expect throws(tab) == ["1 throw"] and drawn(tab, ".pit .resting .edge") == some(:moon)
+}
+
+test "a volley is of the picked shoe, and stays only while the shape does" {
+  tab = open_three()
+  tab.click("Practice")
+  tab.click("Throw 100")
+  tab.type("Shoe", "Old faithful")
+  expect tab.count(css(".scattered")) == 100
+  tab.type("Shoe", "Hook")
+  expect tab.count(css(".scattered")) == 0
+  tab.click("Throw 100")
+  expect drawn(tab, ".scattered:nth-child(1 of .scattered) polyline") == some(:crook)
+}
+
+test "a pick outlasts the rack but not the forge, and leaves the anvil and its steps alone" {
+  set_time_limit(120s)
+  tab = practice_with_league(hang_three())
+  tab.type("Shoe", "Hook")
+  for step in ["Rack", "Practice"] { tab.click(step) }
+  expect picked_name(tab) == "Hook"
+  tab.click("Forge")
+  expect drawn(tab, ".anvil .edge") == some(:league)
+  expect opening(tab) == ["3.5 in"] and tab.is_checked("Mirror")
+  tab.click("Practice")
+  expect picked_name(tab) == anvil and chalk(tab) == some(:league)
+  for step in ["Forge", "Undo"] { tab.click(step) }
+  expect drawn(tab, ".anvil .edge") == some(:crook)
+  expect opening(tab) == ["4.6 in"] and not tab.is_checked("Mirror")
+}
+
+test "putting a shoe on the anvil picks the anvil's, even if it was there already" {
+  tab = open_three()
+  (name, pattern): (Text, Pattern) =
+    each(("Old faithful", :farrier), ("Wide", :moon), ("Hook", :crook))
+  tab.click("Practice")
+  tab.type("Shoe", "Hook")
+  put_on_anvil(tab, name)
+  tab.click("Practice")
+  expect picked_name(tab) == anvil and chalk(tab) == some(pattern)
+}
+
+test "a pick is its tab's own, follows a new name, and ends for good when its shoe is removed" {
+  set_time_limit(120s)
+  (first, second) = (open_practice(), open_tab("/"))
+  second.set_frame_rate(1)
+  second.click("Practice")
+  first.type("Shoe", "Hook")
+  expect picked_name(second) == anvil
+  throw_and_wait(first)
+
+  second.click("Rack")
+  expect try_to_rename(second, "Hook", "Claw") == []
+  expect picked_name(first) == "Claw" and throws(first) == ["1 throw"]
+  remove_shoe(second, "Claw")
+  expect picked_name(first) == anvil and chalk(first) == some(:league) and throws(first) == []
+
+  first.type("Shoe", "Wide")
+  first.hide()
+  remove_shoe(second, "Wide")
+  hang_pattern(second, "Half moon", "Wide")
+  second.click("League")
+  first.show()
+  expect picked_name(first) == anvil and chalk(first) == some(:league)
+}
+
+test "the list works by keyboard, and keeps the focus" {
+  tab = open_practice()
+  tab.focus("Shoe")
+  for (key, pattern) in [("down", Pattern.farrier), ("down", Pattern.moon), ("h", Pattern.crook)] {
+    tab.press(key)
+    expect chalk(tab) == some(pattern) and tab.is_focused("Shoe")
+  }
+}
