@@ -2,10 +2,11 @@
 import widgets/dialog
 import widgets/toasts
 import ../forge/sharing
-import ../forge/workshop
 import ../parts/iron { Thumbnail }
 import ../pit/controls { AimSliders, Report }
+import ../pit/picked
 import ../pit/pit { Pit }
+import ../rack/collection
 import ../rules/card { Side, side_of, usual_innings }
 import ../rules/record { Game }
 import ./lobby { Lobby }
@@ -109,9 +110,14 @@ view Turn(game: Game) {
       }
     </div>
     <NextMove game={game}/>
-    if workshop.shoe.bar != game.contest.entry.shoe.bar {
-      <p class="hint">
-        "The shoe on your anvil has changed. This match keeps the one that it began with."
+    if picked.shoe.bar != game.contest.entry.shoe.bar {
+      <p class="hint kept">
+        if collection.hanging.shoes.is_empty() {
+          "The shoe on your anvil has changed. This match keeps the one that it began with."
+        } else {
+          // It may have begun with a hung shoe, and the anvil be just as it was.
+          "This match keeps the shoe that it began with. You can pick another for the next."
+        }
       </p>
     }
   </section>

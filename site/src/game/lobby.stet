@@ -1,8 +1,8 @@
 // Where a rival is chosen.
 import icons { Icon }
 import ../forge/sharing
-import ../forge/workshop
 import ../parts/iron { Thumbnail }
+import ../pit/picked { ShoeList }
 import ../pit/scenery { Sign }
 import ../rooms
 import ../rules/bar { Bar }
@@ -13,9 +13,10 @@ import ./season
 pub view Lobby() {
   <div class="lobby">
     <section class="panel entry">
-      <Thumbnail joints={workshop.shoe.joints}/>
+      <Thumbnail joints={picked.shoe.joints}/>
       <div class="terms">
         <h2>"One shoe, six pitches"</h2>
+        <ShoeList/>
         <p class="hint">
           "This shoe has to serve for the whole match. You each throw twice on every pitch, and you start with the aim that you have for it there. "
           <button class="link" on.click={rooms.enter(:forge)}>"Back to the forge"</button>
@@ -35,7 +36,7 @@ pub view Lobby() {
 }
 
 fn start(rival: Rival, bar: Bar) {
-  season.start(workshop.shoe, rival, bar)
+  season.start(picked.shoe, rival, bar)
   Window.focus("next-move")
 }
 

@@ -178,9 +178,78 @@ test "a pick is its tab's own, follows a new name, and ends for good when its sh
 
 test "the list works by keyboard, and keeps the focus" {
   tab = open_practice()
+  (room, outline) = each(("Practice", ".chalk .outline"), ("Match", ".entry .edge"))
+  tab.click(room)
   tab.focus("Shoe")
   for (key, pattern) in [("down", Pattern.farrier), ("down", Pattern.moon), ("h", Pattern.crook)] {
     tab.press(key)
-    expect chalk(tab) == some(pattern) and tab.is_focused("Shoe")
+    expect drawn(tab, outline) == some(pattern) and tab.is_focused("Shoe")
+  }
+}
+
+test "a match is played with the shoe that was picked in practice, at its own aims" {
+  set_time_limit(120s)
+  tab = open_coached()
+  tab.type("Shoe", "Wide")
+  tab.click("Match")
+  expect picked_name(tab) == "Wide" and drawn(tab, ".entry .edge") == some(:moon)
+  tab.click("Play Marge")
+  expect drawn(tab, ".pitcher.player .edge") == some(:moon) and tab.count(css(".kept")) == 0
+  expect settings(tab) == ["38 ft 7 in", "1.25 turns", "2.0 in left"]
+  tab.click("Throw your first shoe")
+  expect drawn(tab, ".flying .steel .edge") == some(:moon)
+}
+
+test "a match keeps its shoe whatever becomes of the pick, which is for the next one" {
+  set_time_limit(120s)
+  tab = open_practice()
+  tab.click("Match")
+  tab.type("Shoe", "Wide")
+  tab.click("Play Marge")
+  tab.type("Distance", "480")
+  expect not tab.is_visible("Shoe")
+
+  tab.click("Practice")
+  expect picked_name(tab) == "Wide"
+  (change, distance, next): (Text, Text, Pattern) = each(
+    ("pick", "40 ft 0 in", :crook),
+    ("forge", "40 ft 0 in", :league),
+    ("reload", "40 ft 0 in", :league),
+    ("remove", "39 ft 2 in", :league),
+  )
+
+  match change {
+    "pick" => tab.type("Shoe", "Hook")
+    "forge" => tab.click("Forge")
+    "reload" => tab.reload()
+    else => remove_shoe(tab, "Wide")
+  }
+
+  tab.click("Match")
+  expect chalk(tab) == some(:moon) and settings(tab)[0] == distance
+  expect tab.texts(css(".kept"))
+    == ["This match keeps the shoe that it began with. You can pick another for the next."]
+  tab.click("Throw your first shoe")
+  expect drawn(tab, ".flying .steel .edge") == some(:moon)
+  for step in ["Concede the match", "Concede", "Play Marge"] { tab.click(step) }
+  expect chalk(tab) == some(next)
+}
+
+test "neither room has the list until a shoe is hung, and the longest name then fits a phone" {
+  set_time_limit(120s)
+  tab = open_tab("/")
+  tab.resize(360, 740)
+  for room in ["Practice", "Match"] {
+    tab.click(room)
+    expect not tab.is_visible("Shoe")
+  }
+
+  name = "W".repeat(24)
+  hang_pattern(tab, "Farrier", name)
+  for room in ["Practice", "Match"] {
+    tab.click(room)
+    tab.type("Shoe", name)
+    expect tab.is_visible("Shoe") and choices(tab) == [anvil, name]
+    expect not tab.overflows_horizontally(css("html, .panel"))
   }
 }

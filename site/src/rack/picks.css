@@ -1,1 +1,1 @@
-select { width: 100%; }
+select { width: 100%; min-width: 0; text-overflow: ellipsis; }
