@@ -1,8 +1,10 @@
+import random
 import test_tabs { BrowserTab, becomes_true, css, open_tab, wait }
 import ../forge/forge { opening }
 import ../parts/iron
 import ../rack/wall { hang_pattern, open_three, put_on_anvil, remove_shoe, try_to_rename }
 import ../rules/patterns { Pattern }
+import ../rules/rack
 
 with test_tabs
 
@@ -251,5 +253,71 @@ test "neither room has the list until a shoe is hung, and the longest name then 
     tab.type("Shoe", name)
     expect tab.is_visible("Shoe") and choices(tab) == [anvil, name]
     expect not tab.overflows_horizontally(css("html, .panel"))
+  }
+}
+
+fn all_saved(tab: BrowserTab) -> List<(Text, Text?)> {
+  tab.stored_keys(:local).map(key => (key, tab.stored(:local, key)))
+}
+
+test "aiming a picked shoe that's gone, though this tab hasn't heard, leaves the anvil's aim alone" {
+  tab = open_practice()
+  tab.type("Shoe", "Hook")
+  shoes = rack.read(tab.stored(:local, "rack") else "") else panic("any text can be read")
+  tab.store(:local, "rack", rack.write(shoes[..2]), is_heard: false)
+  before = all_saved(tab)
+  tab.click("Ask the coach")
+  expect picked_name(tab) == anvil and chalk(tab) == some(:league)
+  expect settings(tab) == usual_aim and all_saved(tab) == before
+}
+
+fn across(tab: BrowserTab, selector: Str) -> F64 {
+  tab.attribute(css(selector), "cy")?.to_float() else panic("{selector} isn't drawn")
+}
+
+// A page is slow to open, so this draws a few long runs and not many short ones.
+test "whatever another tab does, a pick saves nothing, and the shoe and aim on show are thrown" {
+  set_time_limit(120s)
+  var rng = random.new(each(0..3))
+  (tab, other) = (open_tab("/"), open_tab("/"))
+  for each_tab in [tab, other] { each_tab.set_frame_rate(4) }
+  patterns = [Pattern.farrier, Pattern.moon, Pattern.crook]
+  for pattern in patterns { hang_pattern(other, pattern.title, pattern.title) }
+  tab.click("Practice")
+
+  // The lines that hung shoes are aimed along, and the one that the rest share, in half inches.
+  var own = Map.of(patterns, pattern => (pattern, 0)), common = 0
+  var on_anvil = Pattern.crook, pick: Pattern? = none
+  for _ in 0..14 {
+    pattern = patterns[rng.below(3)]
+    if not own.has(pattern) {
+      hang_pattern(other, pattern.title, pattern.title)
+      own[pattern] = common
+      on_anvil = pattern
+    } else if rng.chance(0.3) {
+      remove_shoe(other, pattern.title)
+      _ = own.swap_remove(pattern)
+      if pick == some(pattern) { pick = none }
+    } else {
+      pick = if rng.chance(0.8) { some(pattern) } else { none }
+      before = all_saved(tab)
+      tab.type("Shoe", pick.map(hung => hung.title) else anvil)
+      expect all_saved(tab) == before
+    }
+
+    shape = pick else on_anvil
+    line = own.get(shape) else common
+    expect chalk(tab) == some(shape) and across(tab, ".chalk .middle") == F64(line) / 2.0
+    tab.click("Throw")
+    expect becomes_true(5s, () => tab.count(css(".dust")) == 1)
+
+    // The lines are 8 inches apart, and the hand strays by less than 2.36.
+    expect drawn(tab, ".flying .edge") == some(shape)
+    expect (across(tab, ".dust") - F64(line) / 2.0).abs() < 2.36
+    expect becomes_true(10s, () => tab.count(css(".flying")) == 0)
+
+    next_line = rng.between(-1, 1) * 16
+    tab.type("Line", "{next_line}")
+    if own.has(shape) { own[shape] = next_line } else { common = next_line }
   }
 }
