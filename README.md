@@ -103,12 +103,13 @@ The brief and the tickets left these open, so they're choices:
 - The Match room has its list where a rival is chosen, and not during a match, since one shoe serves
   for all of it (rule 5). A pick that's made in practice meanwhile is for the next match.
 - Picking the hung shoe that's also on the anvil keeps the pit and the count, since it's the same shape.
-  A removed shoe that's hung again isn't picked again.
+  A removed shoe that's hung again isn't picked again. A change of aim does nothing if another tab has
+  just removed the picked shoe, and another shape takes its place.
 
 ## What's proved
 
-The claims are in site/src/rules. They cover calls that return, and not what the page draws, or what
-it passes to the rules.
+The claims are in site/src/rules, except the one on picking. They cover calls that return, and not what
+the page draws, or what it passes to the rules.
 
 - **The bar.** However it's bent, it has 30 links, each within a thousandth of an inch of 0.6 inches.
 - **Inspection.** No shoe's center line crosses itself, none of its joints comes within 0.6 inches of
@@ -152,6 +153,9 @@ it passes to the rules.
 - **Aims.** The rack gives a hung shape its own aim, and any other the shared one. A shoe is hung with
   the aims that it's given. Setting its aim on one pitch changes nothing else on the rack. Which shoe
   the page asks about, and saving the shared set, are only tested.
+- **Picking a shoe.** The function that sets the pick never touches storage, where every shape, aim and
+  step is kept. That the page saves nothing else after a pick, that the shoe and aim on show are the
+  ones thrown, and when the pick goes back to the anvil's are only tested.
 - **The best figure** is the highest, and there's none until all are known. Marking it is only tested.
 - **A showdown** is given nothing but two shoes, and keeps them. At every stage, swapping them swaps
   the wins and each pitch's points, and a shape against itself is exactly level. A match is played
@@ -185,7 +189,8 @@ It's checked at run time, and not proved, that no number overflows and every len
   rescore the card from its words. On each pitch, and in extra innings, they check the stakes that are
   drawn, the aims that are saved, and where both shoes rest. Drawn runs of bends, Undos and reloads in
   two tabs are compared with a plain list of steps, and runs of hanging, aiming and removing with a
-  plain map. Tests also read back the rack and a showdown, and check when that stops.
+  plain map. So are runs of picking and throwing while another tab hangs and removes shoes. Tests
+  also read back the rack and a showdown, and check when that stops.
 
 Nothing tests how it sounds, or how long a frame takes. A browser has no lock on its storage, so one
 of two saves that are made within milliseconds in different tabs may be lost. A browser that's killed,
@@ -195,10 +200,11 @@ and not closed, can lose its last minute of saves.
 
 site/src/rules has no state or views, and its shapes.tests makes odd shoes for the other tests.
 forge, rack, practice and game are the four rooms, pit draws a pitch and plays a throw for the last
-two, and parts draws the iron and stops a double click from landing on the next screen.
+two and holds their pick, and parts draws the iron and stops a double click from landing on the
+next screen.
 
 It uses Stet's look, icons, tabs, dialogs, toasts, shortcuts and extra/data_table. It leaves out
 tooltips, since everything is explained on the page. extra/undo's steps can't be saved, so it only
 serves as the model in history.tests. The forge's results are buttons with bars in them, so they
 aren't a data table. It leaves out menus and the combobox too: a hung shoe's four buttons fit in its
-row, and a plain select holds a showdown's 13 choices.
+row, and a plain select holds the 13 choices for a showdown or the pitch.
