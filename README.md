@@ -108,67 +108,67 @@ The brief and the tickets left these open, so they're choices:
 
 ## What's proved
 
-The claims are in site/src/rules, except the one on picking. They cover calls that return, and not what
-the page draws, or what it passes to the rules.
+The claims are in site/src/rules, except the one on picking. They cover the rules' answers, and don't
+say that an answer always comes. Three jobs are only tested throughout: drawing the answers, giving the
+rules the right shoe, pitch and aim, and saving things, reading them back and sharing them between tabs.
 
 - **The bar.** However it's bent, it has 30 links, each within a thousandth of an inch of 0.6 inches.
-- **Inspection.** No shoe's center line crosses itself, none of its joints comes within 0.6 inches of
-  a link that's three or more links away, and its opening is within the limits. A bar is refused for
-  nothing but those three reasons. The test for a crossing can't miss two links that share a point,
-  and the one for nearness is exact. It's only tested that a crossing is never imagined, that
-  measuring from the joints covers the whole bar, and that a refusal names the right reason.
+- **Inspection.** A shape is accepted exactly when it doesn't cross itself, doesn't touch itself, and
+  has an opening within the limits. It touches if a joint is within 0.6 inches of a link that's three
+  or more links away. No crossing is missed. It's only tested that none is found where there isn't one,
+  that measuring from the joints covers the whole bar, and that a refusal names the right reason.
 - **The opening** reads from 1.2 to 6.0 inches exactly when it's within the limits. That the figure is
   otherwise right, to a tenth, is only tested.
-- **Undo and Redo** never give a shape that inspection would refuse, whatever is saved. Each gives the
-  nearest step that passes, if there is one, with the bar and Mirror setting that it was made from,
-  and keeps the step that it leaves for the other to bring back. A new shape keeps the last 1,000
-  steps, including the legal shoe that it replaces, and drops what could have been redone. Saving the
-  steps, reading them back and sharing them between tabs are only tested.
-- **A ringer.** A throw is a ringer exactly when, at rest, the shoe surrounds a stake that counts, and
-  every point on the line between its tips clears that stake at its own thickness. Its report never
-  says otherwise. Working out where the stake is as seen from the shoe, to a thousandth of an inch,
-  is only tested, and so is measuring a miss.
-- **"Surrounds",** for every legal shape. A stake that's wholly above, below, left or right of the
-  shoe isn't surrounded. Sliding it never changes that ruling unless its center meets the bar's center
-  line or the line between the tips. If it isn't surrounded, sliding it clean across one link, or
-  across that line, makes it so. Past a second crossing, as in a spiral, the ruling is a count of
-  crossings that's tested against a second method.
+- **Undo and Redo** never give a shape that inspection would refuse, whatever is saved. Each goes to the
+  nearest legal step, if there is one, with that step's shape and Mirror setting, and keeps the step
+  that it leaves for the other to bring back. A new shape keeps the last 1,000 steps, including the
+  legal shoe that it replaces, and drops what could have been redone.
+- **A ringer.** A throw is a ringer exactly when it ends with the shoe surrounding a stake that counts,
+  and the line between the tips clear of that stake's edge. Its report never says otherwise. It's only
+  tested that the shoe has stopped by then, that the judge has the stake in the right place, and that
+  a miss is measured correctly.
+- **"Surrounds"** means what a player would expect, for every legal shape. Take the outline that's made
+  by the bar's center line and the line between its tips. A stake that's wholly above, below, left or
+  right of it isn't surrounded. Moving a stake changes the ruling only if its center meets the outline,
+  and one that isn't surrounded becomes so by crossing it once. The ruling after a second crossing, as
+  in a spiral, is only tested.
 - **An inning** scores exactly as rule 4 says. Also, at most one side scores, and never the one with
   fewer ringers. The order of a side's shoes makes no difference, and a better shoe never costs its
   side points.
-- **A match's** shoes never change. The sides take turns, each with its own shoe and hand, and the
-  pitches come round in order, in extra innings too. The card holds each shot's lie, and a total is
-  the sum of the side's finished innings.
+- **A match** is played with the two shoes that are saved for it. The sides take turns, each with its
+  own shoe and steadiness of hand, and the pitches come round in order, in extra innings too. The card
+  holds each throw's result, and a total is the sum of the side's finished innings. The page saves the
+  match again at every throw, and it's only tested that it saves the same shoes each time. So that
+  part of rule 5 isn't proved.
 - **The winner.** A match is won exactly when six or more whole innings have been played and the
   totals differ, and by the side with more. It takes no throws after that.
-- **A saved match** is taken up with the shoes that were entered, its rival's own hand, and all of
-  its throws in order, up to a win. It's set aside only if a bar fails inspection. Writing it to
-  storage and reading it back is only tested.
+- **A saved match** that can be read goes on with the same shoes and rival, and all of its throws in
+  order, up to a win. It's set aside only if one of its shoes fails inspection.
 - **The rack** never has over 12 shoes, a shape that inspection would refuse, the same shape twice, or
-  names that are empty, too long or alike, whatever is saved. Hanging and renaming are refused for
-  nothing else, except a shoe that's gone, and a refusal changes nothing. A new shoe comes last, and
-  renaming or removing one changes no other. A saved list that keeps these rules opens exactly as it
-  is. Writing it as text, passing over just the damaged shoes, and giving the right reason are only
-  tested. Counting characters and ignoring case are left to Stet's library.
-- **Aims.** The rack gives a hung shape its own aim, and any other the shared one. A shoe is hung with
-  the aims that it's given. Setting its aim on one pitch changes nothing else on the rack. Which shoe
-  the page asks about, and saving the shared set, are only tested.
-- **Picking a shoe.** The function that sets the pick never touches storage, where every shape, aim and
-  step is kept. That the page saves nothing else after a pick, that the shoe and aim on show are the
-  ones thrown, and when the pick goes back to the anvil's are only tested.
-- **The best figure** is the highest, and there's none until all are known. Marking it is only tested.
-- **A showdown** is given nothing but two shoes, and keeps them. At every stage, swapping them swaps
-  the wins and each pitch's points, and a shape against itself is exactly level. A match is played
-  until its card has a winner, the wins add up to the matches played, and it's over at 500. A shoe is
-  called the better exactly when it has 275 wins or more. That every match ends, that each shoe gets
-  the coach's aims and the player's hand, and that wins and points go to the right shoe and pitch are
-  only tested, against 500 matches played plainly.
-- **The coach's list of turns** has no gap of over 20 degrees, all the way round, for a bar that's found
-  to cross the line between its tips. Finding that, and throwing each turn, are only tested.
-- **A shoe that starts clear of the stakes** is never more than a hundredth of an inch into one at
-  any step of its flight, by the physics' own measure. That holds because a step that would sink it is
-  taken back. The measure is only tested, and so is that a throw starts clear, that it bounces, and
-  that a stake doesn't jump across the bar between two steps.
+  names that are empty, too long or the same but for case, whatever is saved. Hanging and renaming are
+  refused for nothing else, except a shoe that's gone, and a refusal changes nothing. A new shoe comes
+  last, and renaming or removing one changes no other. A saved list that keeps these rules opens exactly
+  as it is. Leaving out just the damaged shoes, and giving the right reason, are only tested. Counting
+  characters and ignoring case are left to Stet's library.
+- **Aims.** A hung shape has its own aim on each pitch, and any other has the shared one. Setting a hung
+  shoe's aim on one pitch changes nothing else on the rack. It's only tested that a shoe is hung with
+  the aims that it had just before.
+- **Picking a shoe.** Setting the pick saves nothing. That's all that's proved of rules 15 and 16, so it
+  doesn't rule out an aim being changed by a click that's meant for the list.
+- **The best figure** on the rack is the highest, and there's none until all are known.
+- **A showdown** depends on nothing but its two shoes. At every stage, swapping them swaps the wins and
+  each pitch's points, and a shape against itself is exactly level. Each match is played until it has a
+  winner, the wins add up to the matches played, and it's over only at 500. A shoe is called the better
+  exactly when it has 275 wins or more. It's only tested that it gets to 500, that each shoe has the
+  coach's aims and the player's hand, and that wins and points go to the right shoe and pitch.
+- **The coach's list of turns** goes all the way round, with no gap of over 20 degrees, once a bar is
+  found to cross the line between its tips, as an S does. Finding that, and throwing each turn, are only
+  tested. Nothing is proved of how good the coach's aim is, for any shoe, and the forge's figures, the
+  rack's and a showdown all depend on that.
+- **A shoe never sinks into a stake** by more than a hundredth of an inch, if it starts clear of them.
+  That's checked at every step of its flight, and a step that would sink it is taken back. It's only
+  tested that the overlap is measured correctly, that a throw starts clear, that it bounces, and that a
+  stake doesn't jump across the bar between two steps.
 
 It's checked at run time, and not proved, that no number overflows and every length is finite.
 
