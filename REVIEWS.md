@@ -59,3 +59,62 @@
   "Concede the match" where the confirming button opens under the pointer.
 - Through the rules: 360,000 throws of odd shoes all came to rest. In another 120,000, which were long
   and spun fast, no stake passed through the bar. Narrow necks kept within rule 8.
+
+## 2027-01-09, a second review, of 2ecff79
+
+The code hasn't changed since the review above, so its three bugs stand. These are numbered on from them.
+
+### Bugs, worst first
+
+**4. On a phone that's held sideways, scrolling to "Throw" overwrites the saved aim, and the throw
+can't be watched.**
+
+- Input: on a touch screen of 844 by 390 pixels, hang the Half moon as "Wide". In Practice, ask the
+  coach, which gives 38 ft 7 in, 1.25 turns, 2.0 in left. From the top of the page, swipe up from
+  (600, 350) to (600, 150) to reach "Throw". Then scroll there some other way, and tap it.
+- Right answer: the player can reach "Throw" with the aim as it was, and see the shoe meet the stake.
+  Watching that is what the page is for, and the README says that it's tested on a phone's screen.
+- What it did: the pit is 820 by 506 pixels, so it fills the screen but for 12 pixels at each side.
+  Three swipes scrolled nothing, and Wide's aim became **40 ft 5 in, 8.0 in left**, and stayed so after
+  a reload. Once "Throw" is in view, the stake is 143 pixels above the top of the screen, and stays
+  there while the shoe flies. The stake is out of sight in a match too.
+- At 667 by 375 and 740 by 360, the stake and the button don't fit on one screen either. The anvil
+  also fills the screen and doesn't scroll. This was Chromium's touch emulation, and not a real phone.
+
+**5. A shoe that gets round a stake and comes off again can be reported as never getting round it.**
+
+- Input: click Lyre, and in Practice choose The Twins. Leave the aim at 39 ft 2 in, 1.25 turns,
+  Straight, and watch 20 throws or so. For a test, that's `Aim {}` with the luck 1733.
+- Right answer: "Flew free. It had the stake, and then let it go." The brief asks the page to show
+  whether a shoe catches, spins around or flies free.
+- What it did: "Clanged off. It struck a stake, but **didn't get round one that counts**." In 18 of 150
+  throws it said so of a shoe that had been drawn lying as a ringer, for 4 to 17 frames, with the stake
+  up to 2.2 inches inside the line between its tips. "Throw 100" and the forge's bars use the same ruling.
+- It happens with one stake too. The Crab on the Backyard, at the coach's aim, did it in 2 of 70 throws
+  on the page, and in 44 of 1,000 through the rules, as with the luck 1972. No score is affected.
+
+### For the owner to decide
+
+- **A showdown can call one of two all but identical shoes the better** (rules 7 and 13). Hang the
+  League. Focus "Joint 13 of the right arm", and press Up and then Down, which leaves every joint within
+  0.04 inches of where it was. The showdown says "League is the better", by 292 to 208, with 1,033
+  points to 290 on The Twins. At the League's aim, both ring 73 in 100 there, but the coach gives the
+  other an aim that rings 48. Of 30 pairs made by a key and its opposite, 3 got a verdict.
+- **The coach can make a ready-made shoe worse** (rule 7). The Lyre on the Backyard got 597 ringers in
+  1,000 at the starting aim, and 502 after "Ask the coach". Through the rules, 40 ft 2 in, 1.33 turns,
+  1.0 in left gets 718. The coach was 10 or more in 100 short in 7 of the 36 pairs of pattern and pitch.
+- **Clicking a pitch under "How it pitches" replaces a hung shoe's own aim** with the coach's. The hint
+  says that it takes that aim into practice, but not that the one set by hand is gone for good.
+- **On an upright phone, a swipe or a pinch on the pit changes the saved aim too,** though there's room
+  to scroll elsewhere. At 390 by 750, "Play Marge" opens the match with the pit scrolled out of sight.
+- **One bad throw in a saved match loses the trophies as well,** and nothing says so. With a distance
+  changed by hand to 461, the match was gone, and Cousin Pip was no longer "Beaten".
+
+### What else was tried, with nothing found
+
+- In the built page: a whole match in two tabs, leaving the room during every throw, and conceding with
+  a shoe in the air. 1,100 bends by a held key, and 200 Undos. Ctrl+Z behind a dialog and after typing
+  a name, a right click during a pull, a held Enter on "Play Marge", and double taps at two phone
+  sizes. Names with line separators, a right-to-left override or 3,000 accents outlasted a reload.
+- Through the rules: in 540,000 throws on all six pitches, no shoe jumped an inch in one step or came
+  to rest outside the boards.
