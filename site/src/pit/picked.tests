@@ -321,3 +321,31 @@ test "whatever another tab does, a pick saves nothing, and the shoe and aim on s
     if own.has(shape) { own[shape] = next_line } else { common = next_line }
   }
 }
+
+test "a double click on a name in the list leaves that shoe's aim alone, and a later click moves it" {
+  set_time_limit(120s)
+  wide_aim: List<Text> = ["38 ft 7 in", "1.25 turns", "2.0 in left"]
+  tab = open_coached()
+  tab.resize(1280, 800)
+
+  // This is where Wide's name was in the open list.
+  tab.type("Shoe", "Wide")
+  click_at(tab, 150.0, 163.0)
+  expect settings(tab) == wide_aim
+
+  tab.reload()
+  tab.click("Practice")
+  tab.type("Shoe", "Wide")
+  expect settings(tab) == wide_aim
+  wait(2s)
+  click_at(tab, 150.0, 163.0)
+  expect settings(tab) == ["38 ft 6 in", "1.25 turns", "8.0 in left"]
+}
+
+// Clicks whatever is at this point of the window.
+fn click_at(tab: BrowserTab, x: F64, y: F64) {
+  page = tab.bounding_box(css("body"))
+  tab.point_at(css("body"), x - page.x, y - page.y)
+  tab.pointer_down()
+  tab.pointer_up()
+}
