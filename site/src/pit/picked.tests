@@ -2,7 +2,9 @@ import random
 import test_tabs { BrowserTab, becomes_true, css, open_tab, wait }
 import ../forge/forge { opening }
 import ../parts/iron
-import ../rack/wall { hang_pattern, open_three, put_on_anvil, remove_shoe, try_to_rename }
+import ../rack/wall {
+  hang_pattern, open_three, put_on_anvil, remove_shoe, try_to_rename, wait_for_figures,
+}
 import ../rules/patterns { Pattern }
 import ../rules/rack
 
@@ -348,4 +350,33 @@ fn click_at(tab: BrowserTab, x: F64, y: F64) {
   tab.point_at(css("body"), x - page.x, y - page.y)
   tab.pointer_down()
   tab.pointer_up()
+}
+
+// The browser may open a list upward or downward, at least as wide as its select. It sends the
+// select a change for a new choice, and just a click for the one that was already chosen.
+test "whatever lies under a list of shoes, the second half of a double click does nothing" {
+  set_time_limit(120s)
+  (room, list) = each(("Practice", "Shoe"), ("Match", "Shoe"), ("Rack", "First shoe"))
+  (width, height) = each((1280, 800), (390, 750))
+  is_new_choice = each(true, false)
+  tab = open_practice()
+  tab.resize(width, height)
+  tab.click(room)
+  if room == "Rack" { wait_for_figures(tab) }
+  tab.type(list, "Wide")
+
+  var rng = random.new(width)
+  for y in 20..height by 40 {
+    wait(2s)
+    if is_new_choice {
+      tab.type(list, if y % 80 == 20 { "Hook" } else { "Wide" })
+    } else {
+      tab.fire_event(list, "click")
+    }
+
+    before = (all_saved(tab), tab.screen())
+    select = tab.bounding_box(list)
+    click_at(tab, select.x + rng.float() * select.width, F64(y))
+    expect (all_saved(tab), tab.screen()) == before
+  }
 }
