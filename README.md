@@ -105,6 +105,8 @@ The brief and the tickets left these open, so they're choices:
 - Picking the hung shoe that's also on the anvil keeps the pit and the count, since it's the same shape.
   A removed shoe that's hung again isn't picked again. A change of aim does nothing if another tab has
   just removed the picked shoe, and another shape takes its place.
+- For half a second after a choice in a list of shoes, clicks do nothing wherever the open list could
+  have been: above and below it, or anywhere on a touch screen or a narrow window. Keys still work.
 
 ## What's proved
 
@@ -153,8 +155,8 @@ rules the right shoe, pitch and aim, and saving things, reading them back and sh
 - **Aims.** A hung shape has its own aim on each pitch, and any other has the shared one. Setting a hung
   shoe's aim on one pitch changes nothing else on the rack. It's only tested that a shoe is hung with
   the aims that it had just before.
-- **Picking a shoe.** Setting the pick saves nothing. That's all that's proved of rules 15 and 16, so it
-  doesn't rule out an aim being changed by a click that's meant for the list.
+- **Picking a shoe.** Setting the pick saves nothing. That's all that's proved of rules 15 and 16. It's
+  only tested that a second click, which was meant for the list, does nothing to what lay under it.
 - **The best figure** on the rack is the highest, and there's none until all are known.
 - **A showdown** depends on nothing but its two shoes. At every stage, swapping them swaps the wins and
   each pitch's points, and a shape against itself is exactly level. Each match is played until it has a
@@ -201,7 +203,7 @@ and not closed, can lose its last minute of saves.
 site/src/rules has no state or views, and its shapes.tests makes odd shoes for the other tests.
 forge, rack, practice and game are the four rooms, pit draws a pitch and plays a throw for the last
 two and holds their pick, and parts draws the iron and stops a double click from landing on the
-next screen.
+next screen, or under a list.
 
 It uses Stet's look, icons, tabs, dialogs, toasts, shortcuts and extra/data_table. It leaves out
 tooltips, since everything is explained on the page. extra/undo's steps can't be saved, so it only

@@ -28,6 +28,8 @@ body {
   margin-inline: auto;
   padding: 1rem 1.25rem 2rem;
   background: none;
+  /* The shield over a list reaches past the page's end, and mustn't make it longer. */
+  overflow-y: clip;
 }
 
 .masthead { display: flex; flex-wrap: wrap; align-items: center; gap: 0.5rem 2rem; }

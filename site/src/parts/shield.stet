@@ -1,5 +1,5 @@
-// When a click takes its button away, the second half of a double click would land on whatever took
-// the button's place. So that spot is covered for a moment.
+// When a click takes its button or its list away, the second half of a double click would land on
+// whatever took its place. So that spot is covered for a moment.
 
 const double_click_time = 500ms
 
@@ -31,4 +31,24 @@ pub view Scene(scene: Text, children: view()) {
 // An open dialog is above the shield, so that only matters once a click has closed it.
 pub view Dialogs(children: view()) {
   <div class="watched" on.pointerup={note(click_at(event, none))}>children()</div>
+}
+
+// Goes round a select. The browser doesn't say where its open list was clicked, so this covers all
+// that a list of `names` could have hidden. Choosing the same name again is heard only as a click.
+pub view OpenList(names: List<Text>, children: view()) {
+  action cover() {
+    restart if running
+
+    await sleep(double_click_time)
+  }
+
+  <div class="opener">
+    <div class="watched" role="presentation" on.change={cover()} on.click={cover()}>children()</div>
+    if cover.running {
+      // A click here leaves the focus where it is.
+      <div class="curtain" role="presentation" on.mousedown.prevent={} on.click.prevent={}>
+        for i, name in names key i { <div>{name}</div> }
+      </div>
+    }
+  </div>
 }

@@ -39,6 +39,12 @@ fn open_coached() -> BrowserTab {
 
 fn open_practice() -> BrowserTab { practice_with_league(open_three()) }
 
+// A click that came at once could be the second half of a double click on the list.
+pub fn pick_and_pause(tab: BrowserTab, list: Str, name: Str) {
+  tab.type(list, name)
+  wait(600ms)
+}
+
 fn choices(tab: BrowserTab) -> List<Text> { tab.texts(css(".shoe-list option")) }
 
 fn picked_name(tab: BrowserTab) -> Text {
@@ -132,7 +138,7 @@ test "a volley is of the picked shoe, and stays only while the shape does" {
 test "a pick outlasts the rack but not the forge, and leaves the anvil and its steps alone" {
   set_time_limit(120s)
   tab = practice_with_league(hang_three())
-  tab.type("Shoe", "Hook")
+  pick_and_pause(tab, "Shoe", "Hook")
   for step in ["Rack", "Practice"] { tab.click(step) }
   expect picked_name(tab) == "Hook"
   tab.click("Forge")
@@ -150,7 +156,7 @@ test "putting a shoe on the anvil picks the anvil's, even if it was there alread
   (name, pattern): (Text, Pattern) =
     each(("Old faithful", :farrier), ("Wide", :moon), ("Hook", :crook))
   tab.click("Practice")
-  tab.type("Shoe", "Hook")
+  pick_and_pause(tab, "Shoe", "Hook")
   put_on_anvil(tab, name)
   tab.click("Practice")
   expect picked_name(tab) == anvil and chalk(tab) == some(pattern)
@@ -255,6 +261,7 @@ test "neither room has the list until a shoe is hung, and the longest name then 
     tab.type("Shoe", name)
     expect tab.is_visible("Shoe") and choices(tab) == [anvil, name]
     expect not tab.overflows_horizontally(css("html, .panel"))
+    wait(600ms)
   }
 }
 
@@ -333,7 +340,7 @@ test "a double click on a name in the list leaves that shoe's aim alone, and a l
   // This is where Wide's name was in the open list.
   tab.type("Shoe", "Wide")
   click_at(tab, 150.0, 163.0)
-  expect settings(tab) == wide_aim
+  expect settings(tab) == wide_aim and tab.is_focused("Shoe")
 
   tab.reload()
   tab.click("Practice")
@@ -359,10 +366,11 @@ test "whatever lies under a list of shoes, the second half of a double click doe
   (room, list) = each(("Practice", "Shoe"), ("Match", "Shoe"), ("Rack", "First shoe"))
   (width, height) = each((1280, 800), (390, 750))
   is_new_choice = each(true, false)
-  tab = open_practice()
+  tab = open_three()
+  if room == "Rack" { wait_for_figures(tab) }
+  tab.set_frame_rate(4)
   tab.resize(width, height)
   tab.click(room)
-  if room == "Rack" { wait_for_figures(tab) }
   tab.type(list, "Wide")
 
   var rng = random.new(width)

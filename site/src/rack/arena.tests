@@ -1,4 +1,5 @@
 import test_tabs { BrowserTab, css, open_tab, wait }
+import ../pit/picked { pick_and_pause }
 import ../rules/patterns { Pattern }
 import ../rules/rack { Hung }
 import ../rules/shapes
@@ -16,7 +17,7 @@ const cleared = "A shoe was changed or removed, so there's no result"
 fn begin(tab: BrowserTab, first: Str, second: Str) {
   tab.click("Rack")
   tab.type("First shoe", first)
-  tab.type("Second shoe", second)
+  pick_and_pause(tab, "Second shoe", second)
   tab.click(start)
 }
 
@@ -151,7 +152,7 @@ test "a showdown stops if one of its shoes is removed or another is picked, and 
   match each("here", "another tab", "pick") {
     "here" => remove_shoe(tab, "Hook")
     "another tab" => remove_shoe(open_tab("/"), "Wide")
-    else => tab.type("Second shoe", "Old faithful")
+    else => pick_and_pause(tab, "Second shoe", "Old faithful")
   }
 
   expect shows_nothing(tab)

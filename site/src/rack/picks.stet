@@ -1,5 +1,6 @@
 // A choice between the anvil's shoe and those on the rack, and the list that offers it.
 import ../forge/workshop
+import ../parts/shield
 import ../rules/bar { Bar }
 import ../rules/shoe { Shoe }
 import ../rules/stamp
@@ -30,10 +31,12 @@ pub fn name_of(pick: Pick) -> Text {
 pub view ShoeSelect(pick: Pick, on.pick: Pick, ...select) {
   live choice: Text = pick.map(stamp.write) else "anvil"
 
-  <select value={@choice} on.change={on.pick(stamp.read(value))} ...>
-    <option value="anvil">{name_of(none)}</option>
-    for hung in collection.hanging.shoes key stamp.write(hung.bar) {
-      <option value={stamp.write(hung.bar)}>{hung.name}</option>
-    }
-  </select>
+  <shield.OpenList names={collection.hanging.shoes.map(hung => hung.name)}>
+    <select value={@choice} on.change={on.pick(stamp.read(value))} ...>
+      <option value="anvil">{name_of(none)}</option>
+      for hung in collection.hanging.shoes key stamp.write(hung.bar) {
+        <option value={stamp.write(hung.bar)}>{hung.name}</option>
+      }
+    </select>
+  </shield.OpenList>
 }
