@@ -1,0 +1,103 @@
+// What fits on a small screen, and whether it can be scrolled safely.
+import test_tabs { BoundingBox, BrowserTab, becomes_true, css, open_blank_tab, wait }
+import ./rack/wall { hang_pattern }
+
+with test_tabs
+
+data Screen { width: Int, height: Int }
+
+const phones = [(844, 390), (740, 360), (667, 375), (390, 750), (360, 640)].map(
+  ((width, height)) => Screen { width, height }
+)
+
+fn open_on(screen: Screen, name: Str, address: Str = "/") -> BrowserTab {
+  tab = open_blank_tab()
+  tab.add_touch_screen()
+  tab.resize(screen.width, screen.height)
+  tab.visit(address)
+  tab.set_frame_rate(4)
+  hang_pattern(tab, "Half moon", name)
+  tab
+}
+
+fn Screen.holds(self, box: BoundingBox) -> Bool {
+  box.x > -1.0
+    and box.y > -1.0
+    and box.x + box.width < F64(@width + 1)
+    and box.y + box.height < F64(@height + 1)
+}
+
+fn shows_pit_and(tab: BrowserTab, screen: Screen, button: Str) -> Bool {
+  [css(".pit"), button].all(part => screen.holds(tab.bounding_box(part)))
+}
+
+// Scrolls until the highest of the parts is at the top of the screen, or as near as it goes.
+fn scroll_to(tab: BrowserTab, parts: [Text]) {
+  tab.hover(css("h1"))
+  tab.scroll_by(css("h1"), 0.0, parts.map(part => tab.bounding_box(part).y).min() else 0.0)
+}
+
+fn watch_a_throw(tab: BrowserTab, screen: Screen, button: Str) {
+  expect shows_pit_and(tab, screen, button)
+  tab.tap(button)
+  expect tab.count(css(".flying")) == 1
+  while tab.count(css(".flying")) == 1 {
+    wait(500ms)
+    expect shows_pit_and(tab, screen, button)
+  }
+}
+
+fn see_every_room(tab: BrowserTab, screen: Screen) {
+  for room in ["Rack", "Forge"] {
+    tab.tap(room)
+    expect not tab.overflows_horizontally(css("html"))
+  }
+
+  expect screen.holds(tab.bounding_box(css(".anvil")))
+
+  tab.tap("Practice")
+  scroll_to(tab, [css(".pit"), "Throw"])
+  watch_a_throw(tab, screen, "Throw")
+  expect not tab.overflows_horizontally(css("html"))
+
+  tab.tap("Match")
+  expect not tab.overflows_horizontally(css("html"))
+  tab.tap("Play Marge")
+  wait(1s)
+  expect tab.is_visible("Throw your first shoe")
+  watch_a_throw(tab, screen, css("#next-move"))
+  expect not tab.overflows_horizontally(css("html"))
+}
+
+test "a phone shows the whole anvil, and the whole pit with the button that throws" {
+  set_time_limit(120s)
+  screen = each(phones)
+  see_every_room(open_on(screen, "Wide"), screen)
+}
+
+// Slides a finger between two points of the screen.
+fn swipe(tab: BrowserTab, x: F64, from: F64, to: F64) {
+  tab.finger_down(css("body"), x, from - tab.bounding_box(css("body")).y)
+  tab.finger_move(css("body"), x, to - tab.bounding_box(css("body")).y)
+  tab.finger_up()
+}
+
+test "on a sideways phone, a swipe beside the pit scrolls, and a finger on it aims" {
+  set_time_limit(120s)
+  screen = phones[0]
+  tab = open_on(screen, "Wide")
+  for step in ["Practice", "Ask the coach"] { tab.tap(step) }
+  scroll_to(tab, [css("body")])
+
+  pit = tab.bounding_box(css(".pit"))
+  beside = pit.x + pit.width + 44.0
+  expect beside < F64(screen.width)
+  swipe(tab, beside, 350.0, 150.0)
+  expect screen.holds(tab.bounding_box(css(".pitches")))
+  expect tab.texts(css(".slider b")) == ["38 ft 7 in", "1.25 turns", "2.0 in left"]
+
+  tab.finger_down(css(".pit"), -17.0, -2.0)
+  tab.finger_move(css(".pit"), -12.0, 1.0)
+  tab.finger_up()
+  expect tab.texts(css(".slider b")) == ["39 ft 0 in", "1.25 turns", "1.0 in right"]
+}
