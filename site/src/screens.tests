@@ -1,6 +1,8 @@
 // What fits on a small screen, and whether it can be scrolled safely.
+import random
 import test_tabs { BoundingBox, BrowserTab, becomes_true, css, open_blank_tab, wait }
 import ./rack/wall { hang_pattern }
+import ./rules/coach { s_for_clay }
 
 with test_tabs
 
@@ -47,18 +49,33 @@ fn watch_a_throw(tab: BrowserTab, screen: Screen, button: Str) {
   }
 }
 
+// However far the page is scrolled, some patch of the screen that's as wide as a thumb, and twice
+// as tall, has nothing in it that a swipe would change.
+fn has_room_to_scroll(tab: BrowserTab, screen: Screen) -> Bool {
+  page = tab.bounding_box(css("body"))
+  touchy = tab.bounding_boxes(css(".pit, .anvil, input[type=range]"))
+  steps(page.height - F64(screen.height)).all(scrolled => {
+    steps(F64(screen.height) - 88.0).any(y => steps(F64(screen.width) - 44.0).any(x => {
+      patch = BoundingBox { x, y: page.y + scrolled + y, width: 44.0, height: 88.0 }
+      not touchy.any(box => box.overlaps(patch))
+    }))
+  })
+}
+
+fn steps(last: F64) -> List<F64> { List.filled_by(21, i => last * F64(i) / 20.0) }
+
 fn see_every_room(tab: BrowserTab, screen: Screen) {
   for room in ["Rack", "Forge"] {
     tab.tap(room)
     expect not tab.overflows_horizontally(css("html"))
   }
 
-  expect screen.holds(tab.bounding_box(css(".anvil")))
+  expect screen.holds(tab.bounding_box(css(".anvil"))) and has_room_to_scroll(tab, screen)
 
   tab.tap("Practice")
   scroll_to(tab, [css(".pit"), "Throw"])
   watch_a_throw(tab, screen, "Throw")
-  expect not tab.overflows_horizontally(css("html"))
+  expect not tab.overflows_horizontally(css("html")) and has_room_to_scroll(tab, screen)
 
   tab.tap("Match")
   expect not tab.overflows_horizontally(css("html"))
@@ -66,13 +83,39 @@ fn see_every_room(tab: BrowserTab, screen: Screen) {
   wait(1s)
   expect tab.is_visible("Throw your first shoe")
   watch_a_throw(tab, screen, css("#next-move"))
-  expect not tab.overflows_horizontally(css("html"))
+  expect not tab.overflows_horizontally(css("html")) and has_room_to_scroll(tab, screen)
+
+  for room in ["Practice", "Match"] { tab.tap(room) }
+  wait(1s)
+  expect shows_pit_and(tab, screen, "Throw your second shoe")
 }
 
 test "a phone shows the whole anvil, and the whole pit with the button that throws" {
   set_time_limit(120s)
   screen = each(phones)
   see_every_room(open_on(screen, "Wide"), screen)
+}
+
+// The smallest is 320 by 568, either way up. A page is slow to open, so this draws just a few.
+fn any_screen(seed: Int) -> Screen {
+  var rng = random.new(seed)
+  (short, long) = match seed / 2 {
+    0 => (320, 568)
+    1..=4 => (rng.between(320, 480), rng.between(568, 1000))
+    else => (rng.between(480, 800), rng.between(600, 1300))
+  }
+
+  if seed % 2 == 0 {
+    Screen { width: short, height: long }
+  } else {
+    Screen { width: long, height: short }
+  }
+}
+
+test "so does any other screen, even with the longest name and a friend's shoe that has to wait" {
+  set_time_limit(120s)
+  screen = any_screen(each(0..16))
+  see_every_room(open_on(screen, "W".repeat(24), address: "/?shoe={s_for_clay}"), screen)
 }
 
 // Slides a finger between two points of the screen.
