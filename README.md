@@ -69,6 +69,9 @@ run it, with Node 22.15 or later:
 16. Both rooms share the pick, which belongs to its tab and isn't saved. It starts as the anvil's shoe,
     and goes back to that when the player enters the forge or clicks "Put on the anvil" in that tab,
     or the picked shoe is removed in any tab. Renaming changes only the name.
+17. On a screen of 320 by 568 pixels or more, either way up, the whole anvil fits, and so does the whole
+    pit with the button that throws. A match opens with both in sight. A finger on the pit aims, and
+    one on the anvil bends, so there's always room beside or below them to scroll.
 
 The brief and the tickets left these open, so they're choices:
 
@@ -187,12 +190,14 @@ It's checked at run time, and not proved, that no number overflows and every len
 - **How a hand strays, bending, the coach and links.** The coach finds a good aim, though not always
   the best. Generated shoes check which aims it tries, and two S shapes check what it finds.
 - **The page.** Tests drag, aim and play whole matches, with interrupted gestures, double clicks, a
-  second finger, reloads, two tabs at once and a phone's screen. They judge the drawn shoe afresh, and
+  second finger, reloads and two tabs at once. They judge the drawn shoe afresh, and
   rescore the card from its words. On each pitch, and in extra innings, they check the stakes that are
   drawn, the aims that are saved, and where both shoes rest. Drawn runs of bends, Undos and reloads in
   two tabs are compared with a plain list of steps, and runs of hanging, aiming and removing with a
   plain map. So are runs of picking and throwing while another tab hangs and removes shoes. Tests
   also read back the rack and a showdown, and check when that stops.
+- **Small screens.** Five phones' sizes and 16 others are checked against rule 17, in Chromium's
+  imitation of a touch screen. No real phone has been tried.
 
 Nothing tests how it sounds, or how long a frame takes. A browser has no lock on its storage, so one
 of two saves that are made within milliseconds in different tabs may be lost. A browser that's killed,

@@ -35,8 +35,10 @@ body {
 .masthead { display: flex; flex-wrap: wrap; align-items: center; gap: 0.5rem 2rem; }
 .masthead h1 { display: flex; align-items: center; gap: 0.6rem; font-size: 1.6rem; }
 
-/* Every room has a picture, with its controls beside it or, on a phone, below it. */
+/* Every room has a picture, with its controls beside it or, on an upright phone, below it. A finger
+   on the picture doesn't scroll, so it always leaves them room on the screen. */
 .room {
+  --tallest-picture: calc(100svh - 4.5rem);
   display: grid;
   grid-template-columns: minmax(0, 1fr) 23rem;
   gap: 1rem 1.25rem;
@@ -63,7 +65,7 @@ dialog, .toast { overflow-wrap: anywhere; }
 
 @media (max-width: 58rem) {
   .page { padding-inline: 0.75rem; }
-  .room { grid-template-columns: minmax(0, 1fr); }
+  .room { grid-template-columns: minmax(0, 1fr); --tallest-picture: max(9rem, 100svh - 23rem); }
 }
 
 /* A button with a picture above its name. */
@@ -87,6 +89,7 @@ button.big { min-height: 2.75rem; font-size: 1.05rem; font-weight: 600; }
 .masthead [role="tab"] { gap: 0.45rem; font-size: 1rem; }
 
 .pair { display: grid; grid-template-columns: 1fr 1fr; gap: 0.5rem; }
+.pair > button { padding-inline: 0.4rem; }
 .extras { display: flex; gap: 0.25rem; margin-inline-start: auto; }
 .extras [aria-pressed="true"] { background: none; }
 
@@ -95,4 +98,20 @@ button.big { min-height: 2.75rem; font-size: 1.05rem; font-weight: 600; }
   .masthead h1 { font-size: 1.3rem; }
   .masthead [role="tablist"] { order: 1; width: 100%; gap: 0; }
   .masthead [role="tab"] { flex: auto; justify-content: center; gap: 0.3rem; padding-inline: 0; font-size: 0.9rem; }
+}
+
+/* A phone that's held sideways has height to spare for nothing but the picture and its controls. */
+@media (min-width: 34rem) and ((max-height: 30rem) or ((max-width: 58rem) and (orientation: landscape))) {
+  .page { gap: 0.5rem; padding-top: 0.5rem; }
+  .masthead { column-gap: 1rem; }
+  .masthead h1 { font-size: 1.1rem; }
+  .masthead [role="tablist"] { order: 0; flex: auto; width: auto; max-width: 26rem; gap: 0; }
+  .masthead [role="tab"] { flex: auto; justify-content: center; gap: 0.3rem; padding-inline: 0; font-size: 0.9rem; }
+  .room { grid-template-columns: minmax(0, 1fr) 19rem; gap: 0.5rem 1rem; --tallest-picture: calc(100svh - 4.5rem); }
+  .side, .stage { gap: 0.5rem; }
+  .panel { gap: 0.4rem; padding: 0.6rem 0.75rem; }
+
+  @media (max-width: 40rem) {
+    .masthead [role="tab"] svg { display: none; }
+  }
 }

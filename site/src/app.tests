@@ -38,7 +38,8 @@ test "every room fits a phone" {
 
 test "on a phone, a played inning's reports and points are all in view" {
   tab = open_tab("/")
-  tab.resize(360, 740)
+  (width, height) = each((360, 740), (667, 375), (844, 390))
+  tab.resize(width, height)
   tab.set_frame_rate(4)
   for step in ["Match", "Play Cousin Pip", "Throw your first shoe", "Throw your second shoe"] {
     tab.click(step)

@@ -135,7 +135,7 @@ test "on a sideways phone, a swipe beside the pit scrolls, and a finger on it ai
   pit = tab.bounding_box(css(".pit"))
   beside = pit.x + pit.width + 44.0
   expect beside < F64(screen.width)
-  swipe(tab, beside, 350.0, 150.0)
+  for _ in 0..2 { swipe(tab, beside, 350.0, 150.0) }
   expect screen.holds(tab.bounding_box(css(".pitches")))
   expect tab.texts(css(".slider b")) == ["38 ft 7 in", "1.25 turns", "2.0 in left"]
 

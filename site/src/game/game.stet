@@ -22,8 +22,14 @@ fn name_of(side: Side, game: Game) -> Text {
 }
 
 view Court(game: Game) {
+  // The page may have been scrolled a long way down to reach a rival.
+  task show_pit_and_button {
+    Window.scroll_into_view("next-move")
+    Window.scroll_into_view("match-pit")
+  }
+
   <div class="room">
-    <section class="stage" aria-label="The pit">
+    <section id="match-pit" class="stage" aria-label="The pit">
       <Pit
         key={season.inning}
         pitch={season.pitch}

@@ -3,6 +3,6 @@
 .side { grid-row: span 2; }
 .room { grid-template-rows: auto 1fr; }
 
-@media (max-width: 36rem) {
+@media (max-width: 36rem), (max-width: 58rem) and (orientation: landscape) {
   .pitches { grid-template-columns: repeat(3, minmax(0, 1fr)); }
 }
