@@ -1,5 +1,5 @@
 import test_tabs { BrowserTab, becomes_true, css, open_tab, wait }
-import ../rules/coach { s_for_clay, s_for_sand }
+import ../rules/coach { deep_hooks, s_for_clay, s_for_sand }
 import ../rules/patterns { Pattern }
 import ../rules/throw { Aim }
 
@@ -51,8 +51,9 @@ test "choosing a pitch takes its aim into practice" {
   expect aim_in(tab) == ["{aim.distance}", "{aim.turn}", "{aim.line}"]
 }
 
-test "the figures for the farrier's shoe and the crook are the known ones" {
+test "the figures for the farrier's shoe, the crab and the crook are the known ones" {
   expect expected_ringers(:farrier) == [58, 69, 64, 23, 56, 58]
+  expect expected_ringers(:crab) == [47, 48, 46, 3, 50, 45]
   expect expected_ringers(:crook) == [78, 79, 61, 17, 79, 42]
 }
 
@@ -74,4 +75,14 @@ test "an S is rated fairly, at the aim that the coach gives in practice" {
   expect aim_in(tab) != from_the_forge
   tab.click("Ask the coach")
   expect aim_in(tab) == from_the_forge
+}
+
+test "a shoe with deep hooks is rated on every pitch whose stake it can take" {
+  set_time_limit(120s)
+  tab = open_tab("/?shoe={deep_hooks}")
+  tab.click("Put it on the anvil")
+  expect tab.texts(css(".opening")) == ["2.8 in"]
+  wait_for_bench(tab)
+  figures = tab.texts(css(".score b")).filter_map(text => text.to_int())
+  expect [0, 1, 4, 5].all(row => figures[row] >= 5) and figures[3] == 0
 }

@@ -68,3 +68,13 @@ test "a shoe is tried all the way round exactly if it crosses the line between i
     expect aims == usual_aims(shoe)
   }
 }
+
+// The farrier's shoe, with both tips pulled down behind its balance point.
+pub const deep_hooks = "242d323739393838383d4e50505030242d323739393838383d4e50505030"
+
+test "the coach throws a shoe with deep hooks open side first" {
+  shoe = stamped(deep_hooks)
+  aim = best_aim(shoe, :backyard)
+  expect 360 <= aim.turn <= 540
+  expect volley(shoe, :backyard, aim, 1000, 1000).count(shot => shot.lie == :ringer) >= 100
+}
