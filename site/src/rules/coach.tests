@@ -1,5 +1,8 @@
 import ./bar { Bar }
+import ./geometry { Vector }
 import ./patterns { Pattern }
+import ./ringer
+import ./rival { Rival }
 import ./shapes
 import ./stamp
 
@@ -77,4 +80,35 @@ test "the coach throws a shoe with deep hooks open side first" {
   aim = best_aim(shoe, :backyard)
   expect 360 <= aim.turn <= 540
   expect volley(shoe, :backyard, aim, 1000, 1000).count(shot => shot.lie == :ringer) >= 100
+}
+
+// The way out between the tips, found by asking the judge which side of their line is inside.
+fn way_out(shoe: Shoe) -> Vector? {
+  (left, right) = (shoe.joints[0].in_inches(), shoe.joints[30].in_inches())
+  across = (try (right - left).normalize()).perpendicular()
+  outside = [across, -across].filter(side => {
+    not ringer.surrounds(shoe, geometry.nearest_point(left.mix(right, 0.5) + side * 0.005))
+  })
+
+  if outside.size == 1 { outside[0] } else { none }
+}
+
+test "however deep its hooks, a shoe is tried with its open side toward the stake" (seed: Int) {
+  shoe = each(shapes.any_hooks(seed), shapes.any_shoe(seed))
+  opening = way_out(shoe) else return
+
+  // The degrees by which each aim lands the opening away from straight ahead.
+  misses = Search(shoe, :clay).entrants.map(entrant => {
+    landed = opening.rotate(body.direction(entrant.aim.target().angle))
+    landed.y.atan2(landed.x).to_degrees().abs()
+  })
+
+  expect misses.any(degrees => degrees < 40.0)
+  expect shoe.crosses_tip_line() or misses.all(degrees => degrees < 115.0)
+}
+
+test "the patterns and the rivals' shoes are tried at their known turns" {
+  bar = each(Pattern.all.map(pattern => pattern.bar()) + Rival.all.filter_map(rival => rival.bar()))
+  known = if bar == Pattern.crook.bar() { [445, 470, 420, 495] } else { [425, 450, 400, 475] }
+  expect turns_to_try(shapes.forged(bar)) == known
 }

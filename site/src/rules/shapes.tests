@@ -2,7 +2,9 @@
 // inspection, so each maker draws from its seed until one does.
 import random
 import ./bar { Arm, Bar, Bend }
+import ./bending { Grip }
 import ./geometry { Vector }
+import ./patterns { Pattern }
 import ./shoe { Shoe }
 
 pub fn forged(bar: Bar) -> Shoe {
@@ -34,6 +36,21 @@ pub fn any_shoe(seed: Int) -> Shoe {
   var rng = random.new(seed)
   loop {
     return Shoe.forge(any_bar(edit rng)) catch _ { continue }
+  }
+}
+
+// A pattern whose tips have been dragged down inside it, together or one at a time.
+pub fn any_hooks(seed: Int) -> Shoe {
+  var rng = random.new(seed)
+  loop {
+    var bar = Pattern.all[rng.below(Pattern.all.size)].bar()
+    is_mirrored = rng.chance(0.5)
+    for (side, sign) in [(bending.Side.left, -1.0), (bending.Side.right, 1.0)] {
+      target = Vector { x: sign * (0.9 + rng.float() * 2.4), y: -0.8 - rng.float() * 3.0 }
+      bar = bending.bend(bar, Grip { side, joint: 15 }, target, is_mirrored)
+    }
+
+    return Shoe.forge(bar) catch _ { continue }
   }
 }
 

@@ -58,6 +58,12 @@ test "a showdown agrees with 500 matches played plainly, extra innings and all" 
   expect tallies_of(settled(crook, farrier)) == tallies and extra_innings > 10
 }
 
+test "the crook beats the league shoe by the known score" {
+  set_time_limit(120s)
+  held = settled(Pattern.crook.shoe(), Pattern.league.shoe())
+  expect (held.first.wins, held.second.wins) == (278, 222)
+}
+
 // Coaching is slow, so this draws just a few. Some of them cross the line between their tips.
 test "odd shoes get the coach's aims, even if one takes longer, and their matches end" {
   set_time_limit(120s)
