@@ -36,9 +36,13 @@ run it, with Node 22.15 or later:
 5. One shoe serves for a whole match, which is an inning on each pitch, and more while it's a tie.
 6. An S is legal. Either bow can be rung, and so can a spiral's eye. The opening is measured from tip
    to tip, even if the bar passes between them.
-7. When the bar crosses the line between its tips, the coach tries turns all the way round, 20 degrees
-   apart, which takes about three times as long. That goes for the forge's figures, "Ask the coach"
-   and a friend's shoe in a match. For any shoe, the coach may not find the very best aim.
+7. The coach tries four turns that land a shoe's open side toward the stake. That side is the way from
+   the balance point to midway between the tips, unless that's 60 degrees or more from straight out
+   between them, as with deep hooks, and then it's straight out. The rule's limit is that it doesn't
+   look at what's in the way, so a shoe whose stake has to come in round a corner may be rated too low.
+   When the bar crosses the line between its tips, the coach tries turns all the way round, 20 degrees
+   apart, which takes about three times as long. All this goes for the forge's figures, the rack's, a
+   showdown, "Ask the coach" and a friend's shoe in a match.
 8. A stake may squeeze through a neck that's up to 0.06 inches too narrow.
 9. Undo and Redo reach 1,000 steps, and past that the oldest is forgotten. The steps outlast a reload
    and closing the browser, and all tabs share them. Each new shape is a step, and drops what could
@@ -188,7 +192,8 @@ It's checked at run time, and not proved, that no number overflows and every len
   it. The speeds and the bounce were tuned for play, and not measured from real shoes.
 - **The judge's measurements.** Generated shoes are laid out in the pit and judged again, by angles.
 - **How a hand strays, bending, the coach and links.** The coach finds a good aim, though not always
-  the best. Generated shoes check which aims it tries, and two S shapes check what it finds.
+  the best. Generated shoes check which aims it tries, and that those land the open side toward the
+  stake. Two S shapes and one with deep hooks check what it finds.
 - **The page.** Tests drag, aim and play whole matches, with interrupted gestures, double clicks, a
   second finger, reloads and two tabs at once. They judge the drawn shoe afresh, and
   rescore the card from its words. On each pitch, and in extra innings, they check the stakes that are

@@ -2,6 +2,7 @@
 // more. It goes a step at a time, so that a page can spread the work over its frames.
 import ./bar { link_count }
 import ./body { Body }
+import ./geometry { Vector }
 import ./pitch { Pitch }
 import ./shoe { Shoe }
 import ./throw { Aim, Throw, turn_step, usual_shake }
@@ -50,10 +51,23 @@ fn turns_to_try(shoe: Shoe) -> List<Int> {
 
 // The turn that lands this shoe open to the stake, whichever way it was bent on the anvil.
 fn open_turn(shoe: Shoe) -> Int {
-  joints = Body(shoe.joints).joints
-  outward = joints[0] + joints[link_count]
+  outward = open_side(Body(shoe.joints))
   facing = outward.x.atan2(-outward.y).to_degrees()
   450 - (facing / F64(turn_step)).round().to_int_clamped(-36, 36) * turn_step
+}
+
+// A shoe opens from its balance point toward its tips, unless that's 60 degrees or more from
+// straight out between them. Deep hooks bring the tips level with the balance point, or behind it.
+fn open_side(body: Body) -> Vector {
+  (left, right) = (body.joints[0], body.joints[link_count])
+
+  // The sign of the area that's enclosed says which side of the line between the tips is outside.
+  var area = right.cross(left)
+  for i in 0..link_count { area += body.joints[i].cross(body.joints[i + 1]) }
+
+  straight_out = (right - left).perpendicular().normalize_or_zero() * area.sign()
+  toward_tips = left + right
+  if toward_tips.normalize_or_zero().dot(straight_out) > 0.5 { toward_tips } else { straight_out }
 }
 
 // Gives one aim its throws. Returns the winner once there is one.
