@@ -139,3 +139,34 @@ test "the story agrees with the ruling" (pattern: Pattern, pitch: Pitch, throw: 
   shot = pitch_shoe(pattern.shoe(), pitch, throw.release(1.0))
   expect shot.fate.is_ringer == (shot.lie == :ringer)
 }
+
+test "a shoe that gets round a stake and comes off flew free, though nothing struck it from inside" {
+  (pattern, pitch, aim, luck, tenths) = each(
+    (Pattern.lyre, Pitch.twins, Aim {}, 1733, 44),
+    (Pattern.crab, Pitch.backyard, Aim { distance: 477, turn: 475, line: -4 }, 1972, 12),
+  )
+
+  shot = pitch_shoe(pattern.shoe(), pitch, Throw { aim, luck }.release(1.0))
+  expect shot.fate == :flew_free and shot.lie == :away(tenths)
+}
+
+test "one that never gets round still clangs off" {
+  (pattern, pitch, aim, luck) = each(
+    (Pattern.lyre, Pitch.twins, Aim {}, 1002),
+    (Pattern.crab, Pitch.backyard, Aim { distance: 477, turn: 475, line: -4 }, 1000),
+  )
+
+  expect pitch_shoe(pattern.shoe(), pitch, Throw { aim, luck }.release(1.0)).fate == :glanced
+}
+
+test "a thousand throws of the lyre at the twins end in the known ways" {
+  lyre = Pattern.lyre.shoe()
+  fates = List.filled_by(
+    1000,
+    i => pitch_shoe(lyre, :twins, Throw { aim: Aim {}, luck: 1000 + i }.release(1.0)).fate,
+  )
+  expect fates.count(fate => fate.is_ringer) == 329
+  expect [Fate.on_the_line, Fate.flew_free, Fate.glanced].map(
+    kind => fates.count(fate => fate == kind)
+  ) == [18, 225, 428]
+}
