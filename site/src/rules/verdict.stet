@@ -35,6 +35,14 @@ pub fn pitch_shoe(shoe: Shoe, pitch: Pitch, release: Release) -> Shot {
   // The story that's told of a throw never contradicts its score.
   claim result.fate.is_ringer == (result.lie == :ringer)
 
+  // Nor does it contradict what the shoe did, at any step of its flight.
+  spec ends_round = is_round_a_stake(shoe, result.flight.rest(), pitch)
+  spec got_round = result.flight.poses.any(pose => is_round_a_stake(shoe, pose, pitch))
+  claim (result.fate == :on_the_line) == (ends_round and result.lie != :ringer)
+  claim (result.fate == :flew_free) == (got_round and not ends_round)
+  claim (result.fate == :glanced) == (not got_round and not result.flight.clanks.is_empty())
+  claim (result.fate == :missed) == (not got_round and result.flight.clanks.is_empty())
+
   body = Body(shoe.joints)
   flight = flight.fly(body, pitch, release)
   lie = lie_of(shoe, body, pitch, flight.rest())
@@ -53,6 +61,13 @@ spec fn is_rung(shoe: Shoe, rest: Pose, stake: Stake) -> Bool {
   center = geometry.nearest_point(rest.to_shoe(stake.place) + Body(shoe.joints).balance)
   surrounds(shoe, center)
     and not geometry.is_within(geometry.mils(stake.radius), center, shoe.joints[0], shoe.joints[30])
+}
+
+spec fn is_round_a_stake(shoe: Shoe, pose: Pose, pitch: Pitch) -> Bool {
+  pitch.stakes().any(stake => {
+    center = geometry.nearest_point(pose.to_shoe(stake.place) + Body(shoe.joints).balance)
+    stake.counts and surrounds(shoe, center)
+  })
 }
 
 // A shoe that's round two stakes is still one ringer.

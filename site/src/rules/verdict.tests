@@ -62,6 +62,14 @@ fn passes_at(a: Vector, b: Vector) -> F64 {
   if is_beside { a.cross(b).abs() / (b - a).length() } else { min(a.length(), b.length()) }
 }
 
+fn winds_round_origin(joints: [Vector]) -> Bool {
+  turns = List.filled_by(31, i => {
+    joints[i].cross(joints[(i + 1) % 31]).atan2(joints[i].dot(joints[(i + 1) % 31]))
+  })
+
+  turns.sum().abs() > pi
+}
+
 // Judges a shoe where it lies, in floats and by angles. The real judge rounds to a mil, so this
 // gives none for a shoe that's within a few mils of another ruling.
 fn lie_by_eye(shoe: Shoe, pitch: Pitch, rest: Pose) -> Lie? {
@@ -72,11 +80,7 @@ fn lie_by_eye(shoe: Shoe, pitch: Pitch, rest: Pose) -> Lie? {
     clearance = passes_at(joints[0], joints[30]) - radius
     if nearest < 0.002 or clearance.abs() < 0.002 { return none }
 
-    turns = List.filled_by(31, i => {
-      joints[i].cross(joints[(i + 1) % 31]).atan2(joints[i].dot(joints[(i + 1) % 31]))
-    })
-
-    if turns.sum().abs() > pi and clearance > 0.0 { return :ringer }
+    if winds_round_origin(joints) and clearance > 0.0 { return :ringer }
     tenths = min(tenths, (nearest - 0.3 - radius) * 10.0)
   }
 
@@ -169,4 +173,35 @@ test "a thousand throws of the lyre at the twins end in the known ways" {
   expect [Fate.on_the_line, Fate.flew_free, Fate.glanced].map(
     kind => fates.count(fate => fate == kind)
   ) == [18, 225, 428]
+}
+
+// Whether the shoe is round a stake that counts in any of these poses, or none if that's too close
+// to call.
+fn is_round_by_eye(shoe: Shoe, pitch: Pitch, poses: [Pose]) -> Bool? {
+  var is_close = false
+  for pose in poses {
+    for (x, y, _) in counting_stakes(pitch) {
+      if (pose.place - Vector { x, y }).length() > 9.0 { continue }
+      joints = laid_out(shoe, pose, x, y)
+      if passes_at(joints[0], joints[30]) < 0.002 {
+        is_close = true
+      } else if winds_round_origin(joints) {
+        return true
+      }
+    }
+  }
+
+  if is_close { none } else { false }
+}
+
+test "any throw flew free exactly if it was seen round a stake, and isn't at rest" (
+  seed: Int,
+  pitch: Pitch,
+  throw: Throw,
+) {
+  shoe = if seed % 2 == 0 { any_shoe(seed) } else { shapes.any_funnel(seed) }
+  shot = pitch_shoe(shoe, pitch, throw.release(1.0))
+  got_round = is_round_by_eye(shoe, pitch, shot.flight.poses) else return
+  ends_round = is_round_by_eye(shoe, pitch, [shot.flight.rest()]) else return
+  expect (shot.fate == :flew_free) == (got_round and not ends_round)
 }
