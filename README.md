@@ -76,6 +76,8 @@ run it, with Node 22.15 or later:
 17. On a screen of 320 by 568 pixels or more, either way up, the whole anvil fits, and so does the whole
     pit with the button that throws. A match opens with both in sight. A finger on the pit aims, and
     one on the anvil bends, so there's always room beside or below them to scroll.
+18. A shoe "flew free" if it surrounded a stake that counts at some moment, and doesn't at rest. One that
+    never did "clanged off" if it struck any stake, and otherwise missed.
 
 The brief and the tickets left these open, so they're choices:
 
@@ -86,6 +88,8 @@ The brief and the tickets left these open, so they're choices:
 - The line between the tips ends at them, so a hook that reaches past it to one side doesn't cross it.
   Nor does a bar that touches it, or runs along it, without coming out on the other side.
 - A shoe that was saved without its step, as when there was room for only one, counts as a new step.
+- A shoe flies in lower than the top of a stake, so one that gets round it and off again before landing
+  flew free too. A touch that's too faint to make a sound doesn't count as striking a stake.
 - A shoe that jams on a stake gets no further onto it.
 - Misses are measured from the iron's edge to the stake's, to a tenth of an inch. Equal ones tie.
 - A hand strays a little at random. More turn holds the line better, and the angle worse.
@@ -136,6 +140,9 @@ rules the right shoe, pitch and aim, and saving things, reading them back and sh
   and the line between the tips clear of that stake's edge. Its report never says otherwise. It's only
   tested that the shoe has stopped by then, that the judge has the stake in the right place, and that
   a miss is measured correctly.
+- **The report on any other throw** is "Not quite" exactly when the shoe ends round a stake that counts,
+  and otherwise follows rule 18, going by every step of the flight. It's only tested that the judge has
+  the stake in the right place, that blows are recorded, and which kind of ringer is reported.
 - **"Surrounds"** means what a player would expect, for every legal shape. Take the outline that's made
   by the bar's center line and the line between its tips. A stake that's wholly above, below, left or
   right of it isn't surrounded. Moving a stake changes the ruling only if its center meets the outline,
@@ -191,6 +198,7 @@ It's checked at run time, and not proved, that no number overflows and every len
   narrow. The most seen in eight million throws was 0.06 inches, and a test checks that a tenth stops
   it. The speeds and the bounce were tuned for play, and not measured from real shoes.
 - **The judge's measurements.** Generated shoes are laid out in the pit and judged again, by angles.
+  So is each step of their throws, to see which flew free.
 - **How a hand strays, bending, the coach and links.** The coach finds a good aim, though not always
   the best. Generated shoes check which aims it tries, and that those land the open side toward the
   stake. Two S shapes and one with deep hooks check what it finds.

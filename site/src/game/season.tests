@@ -212,3 +212,12 @@ test "a friend's S keeps its saved throws and its aim for the inning, and is the
   expect second.reply.aim == wide.aim and third.reply.aim == coach.best_aim(shoe, :clay)
   expect saved_record(tab) == Record { ..begun, exchanges: begun.exchanges + [second, third] }
 }
+
+test "a saved throw that got round the stake and came off is reported as flying free" {
+  aim = Aim { distance: 477, turn: 475, line: -4 }
+  crab = Pattern.crab.bar()
+  exchange = Exchange { own: Throw { aim, luck: 1972 }, reply: Throw { aim, luck: 1000 } }
+  tab = open_match(Record { bar: crab, rival: :friend, rival_bar: crab, exchanges: [exchange] })
+  expect tab.texts(css(".report h3")) == ["Flew free", "Clanged off"]
+  expect tab.texts(css(".report .gap"))[0] == "From the stake: 1.2 in"
+}

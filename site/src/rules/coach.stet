@@ -2,6 +2,7 @@
 // more. It goes a step at a time, so that a page can spread the work over its frames.
 import ./bar { link_count }
 import ./body { Body }
+import ./flight { Release }
 import ./geometry { Vector }
 import ./pitch { Pitch }
 import ./shoe { Shoe }
@@ -74,8 +75,8 @@ fn open_side(body: Body) -> Vector {
 pub fn Search.step(edit self) -> Aim? {
   round = rounds.get(@round) else return @entrants[0].aim
   entrant = @entrants[@next]
-  ringers = volley(@shoe, @pitch, entrant.aim, round.throws, first_luck: entrant.throws)
-    .count(shot => shot.lie == :ringer)
+  ringers = releases(entrant.aim, round.throws, first_luck: entrant.throws)
+    .count(release => verdict.would_ring(@shoe, @pitch, release))
   @entrants[@next] = Entrant {
     aim: entrant.aim,
     throws: entrant.throws + round.throws,
@@ -99,9 +100,11 @@ pub fn best_aim(shoe: Shoe, pitch: Pitch) -> Aim {
   }
 }
 
-// Throws the same aim many times, each with the next luck.
+// The same aim many times, each with the next luck.
+fn releases(aim: Aim, throws: Int, first_luck: Int) -> List<Release> {
+  List.filled_by(throws, i => Throw { aim, luck: first_luck + i }.release(usual_shake))
+}
+
 pub fn volley(shoe: Shoe, pitch: Pitch, aim: Aim, throws: Int, first_luck: Int) -> List<Shot> {
-  List.filled_by(throws, i => {
-    verdict.pitch_shoe(shoe, pitch, Throw { aim, luck: first_luck + i }.release(usual_shake))
-  })
+  releases(aim, throws, first_luck).map(release => verdict.pitch_shoe(shoe, pitch, release))
 }

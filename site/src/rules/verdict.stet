@@ -52,7 +52,19 @@ pub fn pitch_shoe(shoe: Shoe, pitch: Pitch, release: Release) -> Shot {
     other_fate(shoe, body, pitch, flight)
   }
 
+  // Where it rests is one of its poses.
+  prove is_round_a_stake(shoe, flight.poses[flight.poses.size - 1], pitch)
+    == is_round_a_stake(shoe, flight.rest(), pitch)
+
   Shot { flight, lie, fate }
+}
+
+// This is quicker than `pitch_shoe`, since it doesn't go back over the flight to tell its story.
+pub fn would_ring(shoe: Shoe, pitch: Pitch, release: Release) -> Bool {
+  claim if pitch_shoe(shoe, pitch, release) returns shot { result == (shot.lie == :ringer) }
+
+  body = Body(shoe.joints)
+  lie_of(shoe, body, pitch, flight.fly(body, pitch, release).rest()) == :ringer
 }
 
 // The brief's rule, for one stake at its own thickness. It's kept apart from `hold_at`, so that a
@@ -72,6 +84,11 @@ spec fn is_round_a_stake(shoe: Shoe, pose: Pose, pitch: Pitch) -> Bool {
 
 // A shoe that's round two stakes is still one ringer.
 fn lie_of(shoe: Shoe, body: Body, pitch: Pitch, rest: Pose) -> Lie {
+  claim if identical(body, Body(shoe.joints)) {
+    (result == :ringer)
+      == pitch.stakes().any(stake => { stake.counts and is_rung(shoe, rest, stake) })
+  }
+
   stakes = pitch.stakes()
   if stakes.any(stake => stake.counts and hold_at(shoe, body, rest, stake) == :ringer) {
     return :ringer
@@ -117,12 +134,13 @@ fn is_catch(body: Body, clank: Clank) -> Bool {
 }
 
 fn other_fate(shoe: Shoe, body: Body, pitch: Pitch, flight: Flight) -> Fate {
-  rest = flight.rest()
-  if pitch.stakes()
-      .any(stake => stake.counts and hold_at(shoe, body, rest, stake) == :on_the_line) {
-    return :on_the_line
-  }
-
-  if not inside_clanks(shoe, body, flight).is_empty() { return :flew_free }
+  if has_a_stake(shoe, body, flight.rest(), pitch) { return :on_the_line }
+  if flight.poses.any(pose => has_a_stake(shoe, body, pose, pitch)) { return :flew_free }
   if flight.clanks.is_empty() { :missed } else { :glanced }
+}
+
+fn has_a_stake(shoe: Shoe, body: Body, pose: Pose, pitch: Pitch) -> Bool {
+  claim if identical(body, Body(shoe.joints)) { result == is_round_a_stake(shoe, pose, pitch) }
+
+  pitch.stakes().any(stake => stake.counts and surrounds(shoe, seen_from_shoe(body, pose, stake)))
 }
