@@ -388,3 +388,15 @@ test "whatever lies under a list of shoes, the second half of a double click doe
     expect (all_saved(tab), tab.screen()) == before
   }
 }
+
+test "a match whose hung shoe is removed doesn't say that the anvil's has changed" {
+  tab = open_tab("/")
+  hang_pattern(tab, "Half moon", "Wide")
+  for step in ["League", "Match"] { tab.click(step) }
+  pick_and_pause(tab, "Shoe", "Wide")
+  tab.click("Play Marge")
+  remove_shoe(tab, "Wide")
+  tab.click("Match")
+  expect chalk(tab) == some(:moon)
+  expect tab.texts(css(".kept")) == ["This match keeps the shoe that it began with."]
+}
