@@ -400,3 +400,29 @@ test "a match whose hung shoe is removed doesn't say that the anvil's has change
   expect chalk(tab) == some(:moon)
   expect tab.texts(css(".kept")) == ["This match keeps the shoe that it began with."]
 }
+
+test "whatever becomes of the rack and the anvil, each sentence of a match's note is true" {
+  set_time_limit(120s)
+  (entered, list_choice) = each((Pattern.moon, "Wide"), (Pattern.league, anvil))
+  (is_removed, on_anvil) = (each(true, false), each(Pattern.league, Pattern.moon, Pattern.crab))
+  tab = open_tab("/")
+  hang_pattern(tab, "Half moon", "Wide")
+  for step in ["League", "Match"] { tab.click(step) }
+  pick_and_pause(tab, "Shoe", list_choice)
+  tab.click("Play Marge")
+  if is_removed { remove_shoe(tab, "Wide") }
+  for step in ["Forge", on_anvil.title, "Match"] { tab.click(step) }
+
+  note = tab.texts(css(".kept")).join("")
+  expect note.is_empty() == (on_anvil == entered)
+  for sentence in note.split('.') {
+    expect match sentence.trim() {
+      "" => true
+      "This match keeps the shoe that it began with"
+        | "This match keeps the one that it began with" => chalk(tab) == some(entered)
+      "The shoe on your anvil has changed" => on_anvil != :league
+      "You can pick another for the next" => not is_removed
+      else => false
+    }
+  }
+}
