@@ -118,12 +118,8 @@ view Turn(game: Game) {
     <NextMove game={game}/>
     if picked.shoe.bar != game.contest.entry.shoe.bar {
       <p class="hint kept">
-        if collection.hanging.shoes.is_empty() {
-          "The shoe on your anvil has changed. This match keeps the one that it began with."
-        } else {
-          // It may have begun with a hung shoe, and the anvil be just as it was.
-          "This match keeps the shoe that it began with. You can pick another for the next."
-        }
+        "This match keeps the shoe that it began with."
+        if not collection.hanging.shoes.is_empty() { " You can pick another for the next." }
       </p>
     }
   </section>

@@ -109,9 +109,7 @@ test "a match keeps its shoe, whatever happens at the forge" {
   tab.click("Crab")
   tab.reload()
   tab.click("Match")
-  expect tab.is_visible(
-    "The shoe on your anvil has changed. This match keeps the one that it began with."
-  )
+  expect tab.is_visible("This match keeps the shoe that it began with.")
 
   exchange(tab)
   expect tab.attribute(css(".pit .resting .steel .edge"), "points") == entered

@@ -418,9 +418,7 @@ test "whatever becomes of the rack and the anvil, each sentence of a match's not
   for sentence in note.split('.') {
     expect match sentence.trim() {
       "" => true
-      "This match keeps the shoe that it began with"
-        | "This match keeps the one that it began with" => chalk(tab) == some(entered)
-      "The shoe on your anvil has changed" => on_anvil != :league
+      "This match keeps the shoe that it began with" => chalk(tab) == some(entered)
       "You can pick another for the next" => not is_removed
       else => false
     }
