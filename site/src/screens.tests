@@ -144,3 +144,24 @@ test "on a sideways phone, a swipe beside the pit scrolls, and a finger on it ai
   tab.finger_up()
   expect tab.texts(css(".slider b")) == ["39 ft 0 in", "1.25 turns", "1.0 in right"]
 }
+
+test "a swipe that begins on a slider scrolls and keeps the aim, but one along it still sets that" {
+  set_time_limit(120s)
+  tab = open_on(each(phones[0], phones[4]), "Wide")
+  for step in each(["Practice"], ["Match", "Play Marge"]) { tab.tap(step) }
+  wait(1s)
+  for name in ["Distance", "Turn", "Line"] {
+    before = tab.texts(css(".slider b"))
+    scroll_to(tab, [css("body")])
+    tab.hover(name)
+    track = tab.bounding_box(name)
+    (x, y) = (track.x + track.width * 0.8, track.y + track.height / 2.0)
+    swipe(tab, x, y, y - 100.0)
+    expect tab.bounding_box(name).y < track.y and tab.texts(css(".slider b")) == before
+
+    tab.finger_down(name, track.width * 0.5, track.height / 2.0)
+    tab.finger_move(name, track.width * 0.9, track.height / 2.0)
+    tab.finger_up()
+    expect tab.texts(css(".slider b")) != before
+  }
+}
