@@ -75,7 +75,8 @@ run it, with Node 22.15 or later:
     or the picked shoe is removed in any tab. Renaming changes only the name.
 17. On a screen of 320 by 568 pixels or more, either way up, the whole anvil fits, and so does the whole
     pit with the button that throws. A match opens with both in sight. A finger on the pit aims, and
-    one on the anvil bends, so there's always room beside or below them to scroll.
+    one on the anvil bends, so there's always room beside or below them to scroll. A swipe that begins
+    on a slider and scrolls the page puts that slider back as it was.
 18. A shoe "flew free" if it surrounded a stake that counts at some moment, and doesn't at rest. One that
     never did "clanged off" if it struck any stake, and otherwise missed.
 

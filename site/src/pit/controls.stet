@@ -66,6 +66,9 @@ pub view AimSliders(pitch: Pitch, bar: Bar) {
 }
 
 view Slider(name: Str, text: Str, amount: Int, low: Int, high: Int, step: Int = 1, on.slide: Int) {
+  // A slider jumps to a finger at once. If the browser then takes that over to scroll, it goes back.
+  var before_touch = amount
+
   <div class="slider">
     <span aria-hidden="true">{name}</span>
     <input
@@ -77,6 +80,8 @@ view Slider(name: Str, text: Str, amount: Int, low: Int, high: Int, step: Int = 
       step={step}
       value={amount}
       on.input={on.slide(value.clamp(low, high))}
+      on.pointerdown={@before_touch = amount}
+      on.pointercancel={on.slide(@before_touch)}
     />
     <b aria-hidden="true">{text}</b>
   </div>
