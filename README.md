@@ -120,6 +120,17 @@ The brief and the tickets left these open, so they're choices:
 - For half a second after a choice in a list of shoes, clicks do nothing wherever the open list could
   have been: above and below it, or anywhere on a touch screen or a narrow window. Keys still work.
 
+## Limits
+
+- The coach can fall short of the best aim, or even of the starting one. That can decide a showdown,
+  even between two shoes that are all but the same.
+- Names can look alike, or look blank. A shoe may even be called "The anvil's shoe".
+- Damaged storage loses things without a word: a hung shoe, or a match together with the trophies.
+- Choosing a pitch at the forge replaces the aim on that pitch with the coach's, even a hung shoe's own
+  that was set by hand. An aim has no Undo.
+- "Hooked" and "Straight on" are told apart by the way from the balance point to the tips. So with
+  hooks as deep as those in rule 7, a ringer can be called the wrong one of the two. It scores the same.
+
 ## What's proved
 
 The claims are in site/src/rules, except the one on picking. They cover the rules' answers, and don't
@@ -204,14 +215,14 @@ It's checked at run time, and not proved, that no number overflows and every len
   the best. Generated shoes check which aims it tries, and that those land the open side toward the
   stake. Two S shapes and one with deep hooks check what it finds.
 - **The page.** Tests drag, aim and play whole matches, with interrupted gestures, double clicks, a
-  second finger, reloads and two tabs at once. They judge the drawn shoe afresh, and
-  rescore the card from its words. On each pitch, and in extra innings, they check the stakes that are
+  second finger, reloads and two tabs at once. They judge the drawn shoe afresh, and rescore the card
+  from its words. On each pitch, and in extra innings, they check the stakes that are
   drawn, the aims that are saved, and where both shoes rest. Drawn runs of bends, Undos and reloads in
   two tabs are compared with a plain list of steps, and runs of hanging, aiming and removing with a
   plain map. So are runs of picking and throwing while another tab hangs and removes shoes. Tests
   also read back the rack and a showdown, and check when that stops.
-- **Small screens.** Five phones' sizes and 16 others are checked against rule 17, in Chromium's
-  imitation of a touch screen. No real phone has been tried.
+- **Small screens.** Five phones' sizes and 16 others are checked against rule 17, and two of them for
+  swipes, in Chromium's imitation of a touch screen. No real phone has been tried.
 
 Nothing tests how it sounds, or how long a frame takes. A browser has no lock on its storage, so one
 of two saves that are made within milliseconds in different tabs may be lost. A browser that's killed,
