@@ -66,7 +66,8 @@ pub view AimSliders(pitch: Pitch, bar: Bar) {
 }
 
 view Slider(name: Str, text: Str, amount: Int, low: Int, high: Int, step: Int = 1, on.slide: Int) {
-  // A slider jumps to a finger at once. If the browser then takes that over to scroll, it goes back.
+  // A slider jumps to a finger at once. If the browser then takes that over to scroll, it goes
+  // back.
   var before_touch = amount
 
   <div class="slider">
