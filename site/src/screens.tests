@@ -1,7 +1,7 @@
 // What fits on a small screen, and whether it can be scrolled safely.
 import random
 import test_tabs { BoundingBox, BrowserTab, becomes_true, css, open_blank_tab, wait }
-import ./rack/wall { hang_pattern }
+import ./helpers { hang_pattern, next_move, settings }
 import ./rules/coach { s_for_clay }
 
 with test_tabs
@@ -82,7 +82,7 @@ fn see_every_room(tab: BrowserTab, screen: Screen) {
   tab.tap("Play Marge")
   wait(1s)
   expect tab.is_visible("Throw your first shoe")
-  watch_a_throw(tab, screen, css("#next-move"))
+  watch_a_throw(tab, screen, css(next_move))
   expect not tab.overflows_horizontally(css("html")) and has_room_to_scroll(tab, screen)
 
   for room in ["Practice", "Match"] { tab.tap(room) }
@@ -137,12 +137,12 @@ test "on a sideways phone, a swipe beside the pit scrolls, and a finger on it ai
   expect beside < F64(screen.width)
   for _ in 0..2 { swipe(tab, beside, 350.0, 150.0) }
   expect screen.holds(tab.bounding_box(css(".pitches")))
-  expect tab.texts(css(".slider b")) == ["38 ft 7 in", "1.25 turns", "2.0 in left"]
+  expect settings(tab) == ["38 ft 7 in", "1.25 turns", "2.0 in left"]
 
   tab.finger_down(css(".pit"), -17.0, -2.0)
   tab.finger_move(css(".pit"), -12.0, 1.0)
   tab.finger_up()
-  expect tab.texts(css(".slider b")) == ["39 ft 0 in", "1.25 turns", "1.0 in right"]
+  expect settings(tab) == ["39 ft 0 in", "1.25 turns", "1.0 in right"]
 }
 
 test "a swipe that begins on a slider scrolls and keeps the aim, but one along it still sets that" {
@@ -151,17 +151,17 @@ test "a swipe that begins on a slider scrolls and keeps the aim, but one along i
   for step in each(["Practice"], ["Match", "Play Marge"]) { tab.tap(step) }
   wait(1s)
   for name in ["Distance", "Turn", "Line"] {
-    before = tab.texts(css(".slider b"))
+    before = settings(tab)
     scroll_to(tab, [css("body")])
     tab.hover(name)
     track = tab.bounding_box(name)
     (x, y) = (track.x + track.width * 0.8, track.y + track.height / 2.0)
     swipe(tab, x, y, y - 100.0)
-    expect tab.bounding_box(name).y < track.y and tab.texts(css(".slider b")) == before
+    expect tab.bounding_box(name).y < track.y and settings(tab) == before
 
     tab.finger_down(name, track.width * 0.5, track.height / 2.0)
     tab.finger_move(name, track.width * 0.9, track.height / 2.0)
     tab.finger_up()
-    expect tab.texts(css(".slider b")) != before
+    expect settings(tab) != before
   }
 }

@@ -1,4 +1,5 @@
 import test_tabs { BrowserTab, becomes_true, css, open_tab, wait }
+import ../helpers { slider_values }
 import ../rules/coach { deep_hooks, s_for_clay, s_for_sand }
 import ../rules/patterns { Pattern }
 import ../rules/throw { Aim }
@@ -7,10 +8,6 @@ with test_tabs
 
 fn wait_for_bench(tab: BrowserTab) {
   expect becomes_true(20s, () => tab.count(css(".overall b")) == 1)
-}
-
-fn aim_in(tab: BrowserTab) -> List<Text> {
-  ["Distance", "Turn", "Line"].map(name => tab.value(name))
 }
 
 // The bench's figures, worked out in one go and without the page.
@@ -48,7 +45,7 @@ test "choosing a pitch takes its aim into practice" {
   tab.click(css(".trial:nth-child(3)"))
   aim = coach.best_aim(Pattern.farrier.shoe(), :twins)
   expect aim != Aim {} and tab.texts(css("h2")) == ["The Twins"]
-  expect aim_in(tab) == ["{aim.distance}", "{aim.turn}", "{aim.line}"]
+  expect slider_values(tab) == ["{aim.distance}", "{aim.turn}", "{aim.line}"]
 }
 
 test "the figures for the farrier's shoe, the crab and the crook are the known ones" {
@@ -67,14 +64,14 @@ test "an S is rated fairly, at the aim that the coach gives in practice" {
   expect (tab.texts(css("{trial} .score b"))[0].to_int() else 0) >= least
 
   tab.click(css(trial))
-  from_the_forge = aim_in(tab)
+  from_the_forge = slider_values(tab)
   for (name, value) in [("Distance", "490"), ("Turn", "5"), ("Line", "15")] {
     tab.type(name, value)
   }
 
-  expect aim_in(tab) != from_the_forge
+  expect slider_values(tab) != from_the_forge
   tab.click("Ask the coach")
-  expect aim_in(tab) == from_the_forge
+  expect slider_values(tab) == from_the_forge
 }
 
 test "a shoe with deep hooks is rated on every pitch whose stake it can take" {

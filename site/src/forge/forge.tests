@@ -1,9 +1,7 @@
 import test_tabs { BrowserTab, css, open_tab }
+import ../helpers { numbers_in, opening, outline }
 
 with test_tabs
-
-pub fn outline(tab: BrowserTab) -> Text { tab.attribute(css(".anvil .edge"), "points") else "" }
-pub fn opening(tab: BrowserTab) -> List<Text> { tab.texts(css(".opening")) }
 
 fn point_at(tab: BrowserTab, x: F64, y: F64) { tab.point_at(css(".anvil"), x, y) }
 
@@ -68,17 +66,11 @@ test "the arrow keys bend the bar until the opening is too narrow" {
   expect 1.2 <= inches < 1.6
 }
 
-// The numbers in an attribute such as "translate(1 2)" or "1,2 3,4".
-fn numbers_in(text: Str) -> List<F64> {
-  words = text.replace("(", " ").replace(")", " ").replace(",", " ")
-  words.words().list().filter_map(word => word.to_float())
-}
-
 test "the balance mark is at the middle of the weight of the bar that's drawn" {
   tab = open_tab("/")
   tab.click("Crook")
-  joints = numbers_in(outline(tab)).chunks(2).list()
-  mark = numbers_in(tab.attribute(css(".balance"), "transform") else "")
+  joints = numbers_in(tab, ".anvil .edge", "points").chunks(2).list()
+  mark = numbers_in(tab, ".balance", "transform")
   for axis in 0..2 {
     // A tip belongs to one link, and every other joint to two.
     weight = joints.sum(joint => joint[axis]) - (joints[0][axis] + joints[30][axis]) / 2.0

@@ -1,7 +1,7 @@
 import random
 import test_tabs { BrowserTab, open_blank_tab, open_tab }
+import ../helpers { opening, outline }
 import ../rules/stamp
-import ./forge { opening, outline }
 
 with test_tabs
 

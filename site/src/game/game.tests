@@ -1,14 +1,13 @@
 import test_tabs { BrowserTab, becomes_true, css, open_tab, wait }
+import ../helpers { make_move, next_move, settings }
 
 with test_tabs
-
-const next_move = "#next-move"
 
 const pitches: List<Text> = [
   "Backyard", "Blue Clay", "The Twins", "Fence Post", "Hardpan Hill", "Gatekeeper",
 ]
 
-fn open_match() -> BrowserTab {
+fn open_lobby() -> BrowserTab {
   tab = open_tab("/")
   tab.set_frame_rate(4)
   tab.click("Match")
@@ -16,15 +15,9 @@ fn open_match() -> BrowserTab {
 }
 
 fn start_match(rival: Str) -> BrowserTab {
-  tab = open_match()
+  tab = open_lobby()
   tab.click("Play {rival}")
   tab
-}
-
-// Throws, and waits for both that shoe and the rival's to rest.
-fn exchange(tab: BrowserTab) {
-  tab.click(css(next_move))
-  expect becomes_true(20s, () => tab.count(css(".flying")) == 0)
 }
 
 fn column(tab: BrowserTab, number: Int) -> List<Text> {
@@ -55,7 +48,7 @@ fn score_by_hand(own: Str, other: Str) -> Int {
 }
 
 fn play_to_the_end(tab: BrowserTab) {
-  while tab.texts(css(next_move)) != ["Shake hands"] { exchange(tab) }
+  while tab.texts(css(next_move)) != ["Shake hands"] { make_move(tab) }
 }
 
 test "a whole match adds up, and beating a rival is remembered" {
@@ -92,7 +85,7 @@ test "losing earns no trophy" {
   tab = start_match("The Smith")
   for _ in 0..6 {
     tab.type("Line", "-16")
-    for _ in 0..2 { exchange(tab) }
+    for _ in 0..2 { make_move(tab) }
     if tab.count(css(".banner")) == 0 { tab.click(css(next_move)) }
   }
 
@@ -111,7 +104,7 @@ test "a match keeps its shoe, whatever happens at the forge" {
   tab.click("Match")
   expect tab.is_visible("This match keeps the shoe that it began with.")
 
-  exchange(tab)
+  make_move(tab)
   expect tab.attribute(css(".pit .resting .steel .edge"), "points") == entered
   expect tab.attribute(css(".pit .resting .red .edge"), "points") != entered
 }
@@ -130,7 +123,7 @@ test "a shoe in the air isn't on the card, can't be thrown twice, and isn't take
 
 test "a double click on to the next pitch doesn't throw there" {
   tab = start_match("Marge")
-  for _ in 0..2 { exchange(tab) }
+  for _ in 0..2 { make_move(tab) }
   expect tab.texts(css(".report small")) == ["You", "Marge"]
   expect tab.count(css(".pit .resting")) == 4 and tab.count(css(".call")) == 1
   tab.double_click("On to Blue Clay")
@@ -148,9 +141,9 @@ test "leaving the room in mid-flight only holds the throw up" {
 
 test "two tabs play one match" {
   first = start_match("Marge")
-  second = open_match()
+  second = open_lobby()
   first.click(css(next_move))
-  exchange(second)
+  make_move(second)
   expect becomes_true(20s, () => first.is_visible("On to Blue Clay"))
   expect column(first, 2) == column(second, 2) and totals(first) == totals(second)
 }
@@ -167,7 +160,7 @@ test "a saved match with a crossed shoe is set aside, and doesn't block a new on
 test "a match goes on when storage is full" {
   tab = start_match("Marge")
   tab.set_storage_full(true)
-  for _ in 0..2 { exchange(tab) }
+  for _ in 0..2 { make_move(tab) }
   expect tab.is_visible("On to Blue Clay")
 }
 
@@ -186,9 +179,9 @@ test "conceding asks first" {
 test "a question about conceding that's left open doesn't end another tab's next match" {
   first = start_match("Marge")
   first.click("Concede the match")
-  second = open_match()
+  second = open_lobby()
   for step in ["Concede the match", "Concede", "Play The Smith"] { second.click(step) }
-  exchange(second)
+  make_move(second)
 
   first.click("Concede")
   wait(1s)
@@ -197,7 +190,7 @@ test "a question about conceding that's left open doesn't end another tab's next
 }
 
 test "a double click on a rival keeps the aim that was practiced" {
-  tab = open_match()
+  tab = open_lobby()
   tab.double_click("Play Cousin Pip")
-  expect tab.texts(css(".slider b")) == ["39 ft 2 in", "1.25 turns", "Straight"]
+  expect settings(tab) == ["39 ft 2 in", "1.25 turns", "Straight"]
 }

@@ -1,6 +1,7 @@
 // These tests take up a saved match, so that they can begin at any inning. They work out each throw
 // for themselves, and compare it with what the page saves and draws.
 import test_tabs { BrowserTab, becomes_true, css, open_tab }
+import ../helpers { next_move, numbers_in, saved_record, throw_in_match }
 import ../pit/controls { lie_text }
 import ../rules/coach { s_for_clay, stamped }
 import ../rules/patterns { Pattern }
@@ -9,8 +10,6 @@ import ../rules/shapes
 import ../rules/verdict { Shot }
 
 with test_tabs
-
-const next_move = "#next-move"
 
 // This lands by the left board, far too wide to score on any pitch.
 const wide = Throw { aim: Aim { distance: 492, line: -16 }, luck: 0 }
@@ -25,7 +24,7 @@ fn tied_after(innings: Int) -> Record {
   }
 }
 
-fn open_match(record: Record?) -> BrowserTab {
+fn open_saved_match(record: Record?) -> BrowserTab {
   tab = open_tab("/")
   tab.store(:local, "season", json.encode(Saved { record }))
   tab.reload()
@@ -38,23 +37,10 @@ fn saved_in(tab: BrowserTab) -> Saved {
   json.try_decode<Saved>(tab.stored(:local, "season") else "") else panic("nothing is saved")
 }
 
-fn saved_record(tab: BrowserTab) -> Record { saved_in(tab).record else panic("no match is saved") }
-
-// Throws, waits for both shoes to rest, and returns what was saved.
-fn exchange(tab: BrowserTab) -> Exchange {
-  tab.click(css(next_move))
-  expect becomes_true(20s, () => tab.count(css(".flying")) == 0)
-  saved_record(tab).exchanges.last() else panic("no throw is saved")
-}
-
-fn numbers_in(tab: BrowserTab, selector: Str) -> List<F64> {
-  text = tab.attribute(css(selector), "transform") else panic("{selector} has no transform")
-  text.replace("(", " ").replace(")", " ").words().list().filter_map(word => word.to_float())
-}
-
 // `finish` is "steel" for the player's shoe, and "red" for the rival's.
 fn expect_drawn_at_rest(tab: BrowserTab, finish: Str, shot: Shot) {
-  (drawn, rest) = (numbers_in(tab, ".pit .resting .placed:has(.{finish})"), shot.flight.rest())
+  (drawn, rest) =
+    (numbers_in(tab, ".pit .resting .placed:has(.{finish})", "transform"), shot.flight.rest())
   expect drawn[0].is_near(rest.place.x, 1e-3) and drawn[1].is_near(rest.place.y, 1e-3)
   expect drawn[2].is_near(rest.angle.to_degrees(), 1e-2)
 }
@@ -64,7 +50,7 @@ fn expect_stakes_of(tab: BrowserTab, venue: Pitch) {
   expect tab.count(css(".pit .stake")) == venue.stakes().size
   for i, stake in venue.stakes().reversed() {
     kind = if stake.counts { ":not(.guard)" } else { ".guard" }
-    expect numbers_in(tab, ".pit .stake{kind}:nth-last-child({i + 1})")
+    expect numbers_in(tab, ".pit .stake{kind}:nth-last-child({i + 1})", "transform")
       == [stake.place.x, stake.place.y, stake.radius]
   }
 }
@@ -78,7 +64,7 @@ const route: List<Pitch> = [:backyard, :clay, :twins, :post, :hill, :gate, :back
 test "every inning, even an extra one, is drawn, aimed and judged on its own pitch" {
   set_time_limit(120s)
   played = each(0..route.size)
-  (venue, tab) = (route[played], open_match(tied_after(played)))
+  (venue, tab) = (route[played], open_saved_match(tied_after(played)))
   if played > 0 { tab.click("On to {venue.title}") }
 
   count = if played < 6 { "Inning {played + 1} of 6" } else { "Extra inning" }
@@ -88,7 +74,7 @@ test "every inning, even an extra one, is drawn, aimed and judged on its own pit
   tab.type("Distance", "474")
   tab.type("Turn", "435")
   tab.type("Line", "1")
-  Exchange { own, reply } = exchange(tab)
+  Exchange { own, reply } = throw_in_match(tab)
   expect own.aim == Aim { distance: 474, turn: 435, line: 1 }
   expect reply.aim == coach.best_aim(Pattern.moon.shoe(), venue) and reply.luck != own.luck
 
@@ -104,12 +90,12 @@ test "every inning, even an extra one, is drawn, aimed and judged on its own pit
 
 test "a tie is settled by an extra inning, which counts in the totals" {
   set_time_limit(120s)
-  tab = open_match(tied_after(6))
+  tab = open_saved_match(tied_after(6))
   expect tab.texts(css(".pitcher b")) == ["0", "0"] and tab.count(css(".banner")) == 0
   tab.click("On to Backyard")
   tab.type("Distance", "492")
   tab.type("Line", "-16")
-  for _ in 0..2 { _ = exchange(tab) }
+  for _ in 0..2 { _ = throw_in_match(tab) }
 
   [you, marge] = tab.texts(css(".pitcher b")) else { panic("there are two sides") }
   expect you == "0" and marge != "0"
@@ -121,12 +107,12 @@ test "a tie is settled by an extra inning, which counts in the totals" {
 test "the rival who's chosen plays with their own shoe and their own hand" {
   set_time_limit(120s)
   (rival, shake) = each((Rival.pip, 1.5), (Rival.marge, 1.2), (Rival.smith, 0.9))
-  tab = open_match(none)
+  tab = open_saved_match(none)
   tab.click("Forge")
   tab.click("Crook")
   tab.click("Match")
   tab.click("Play {rival.title}")
-  Exchange { own, reply } = exchange(tab)
+  Exchange { own, reply } = throw_in_match(tab)
 
   rival_shoe = shapes.forged(rival.bar() else panic("only a friend has no shoe"))
   yours = verdict.pitch_shoe(Pattern.crook.shoe(), :backyard, own.release(1.0))
@@ -135,7 +121,7 @@ test "the rival who's chosen plays with their own shoe and their own hand" {
 }
 
 test "the rival's shoe isn't on the card until it rests" {
-  tab = open_match(tied_after(0))
+  tab = open_saved_match(tied_after(0))
   tab.click("Throw your first shoe")
   expect becomes_true(20s, () => tab.is_visible("Marge throws…"))
   expect row(tab, 0)[1] != "" and row(tab, 0)[2] == ""
@@ -145,7 +131,7 @@ test "beating a friend earns no trophy, though the same throws earn one against 
   set_time_limit(120s)
   (rival, trophies) = each((Rival.friend, 0), (Rival.marge, 1))
   near = Exchange { own: Throw { aim: Aim {}, luck: 0 }, reply: wide }
-  tab = open_match(Record { ..tied_after(0), rival, exchanges: List.filled(12, near) })
+  tab = open_saved_match(Record { ..tied_after(0), rival, exchanges: List.filled(12, near) })
   expect tab.count(css(".banner.won")) == 1
   tab.click("Shake hands")
   expect saved_in(tab).beaten == List.filled(trophies, rival)
@@ -158,7 +144,7 @@ fn save_unheard(tab: BrowserTab, record: Record) {
 
 test "when two tabs throw at once, the later throw isn't played on a pitch it wasn't aimed for" {
   first_shoes = Record { ..tied_after(0), exchanges: [Exchange { own: wide, reply: wide }] }
-  tab = open_match(first_shoes)
+  tab = open_saved_match(first_shoes)
   save_unheard(tab, tied_after(1))
   tab.click("Throw your second shoe")
   expect saved_record(tab) == tied_after(1) and tab.count(css(".flying")) == 0
@@ -166,7 +152,7 @@ test "when two tabs throw at once, the later throw isn't played on a pitch it wa
 }
 
 test "when two tabs start a match at once, the first keeps its shoes" {
-  tab = open_match(none)
+  tab = open_saved_match(none)
   save_unheard(tab, tied_after(1))
   tab.click("Play The Smith")
   expect saved_record(tab) == tied_after(1) and tab.is_visible("On to Blue Clay")
@@ -185,7 +171,7 @@ test "no button overwrites a match that the player hasn't seen" {
 
   // Before the last press, another tab plays on, or begins a match with somebody else.
   newer = each(tied_after(2), Record { ..tied_after(0), rival: :pip })
-  tab = open_match(shown)
+  tab = open_saved_match(shown)
   for i, press in presses {
     if i == presses.size - 1 { save_unheard(tab, newer) }
     tab.click(press)
@@ -205,10 +191,10 @@ test "a friend's S keeps its saved throws and its aim for the inning, and is the
     exchanges: [Exchange { own: wide, reply: wide }],
   }
 
-  tab = open_match(begun)
-  second = exchange(tab)
+  tab = open_saved_match(begun)
+  second = throw_in_match(tab)
   tab.click("On to Blue Clay")
-  third = exchange(tab)
+  third = throw_in_match(tab)
   expect second.reply.aim == wide.aim and third.reply.aim == coach.best_aim(shoe, :clay)
   expect saved_record(tab) == Record { ..begun, exchanges: begun.exchanges + [second, third] }
 }
@@ -217,7 +203,13 @@ test "a saved throw that got round the stake and came off is reported as flying 
   aim = Aim { distance: 477, turn: 475, line: -4 }
   crab = Pattern.crab.bar()
   exchange = Exchange { own: Throw { aim, luck: 1972 }, reply: Throw { aim, luck: 1000 } }
-  tab = open_match(Record { bar: crab, rival: :friend, rival_bar: crab, exchanges: [exchange] })
+  tab = open_saved_match(Record {
+    bar: crab,
+    rival: :friend,
+    rival_bar: crab,
+    exchanges: [exchange],
+  })
+
   expect tab.texts(css(".report h3")) == ["Flew free", "Clanged off"]
   expect tab.texts(css(".report .gap"))[0] == "From the stake: 1.2 in"
 }

@@ -1,16 +1,15 @@
-import json
 import random
 import test_tabs { BrowserTab, becomes_true, css, open_blank_tab, open_tab }
-import ../rack/wall { hang_pattern, names, open_three, put_on_anvil, remove_shoe, wait_for_figures }
+import ../helpers {
+  hang_pattern, names, open_three, put_on_anvil, remove_shoe, settings, slider_values,
+  throw_in_match, wait_for_figures,
+}
 import ../rules/coach
 import ../rules/patterns { Pattern }
 import ../rules/rack { Hung }
-import ../rules/record { Record }
 import ../parts/iron
 
 with test_tabs
-
-fn settings(tab: BrowserTab) -> List<Text> { tab.texts(css(".slider b")) }
 
 fn settings_on(tab: BrowserTab, venue: Str) -> List<Text> {
   for step in ["Practice", venue] { tab.click(step) }
@@ -25,7 +24,8 @@ fn set_distance(tab: BrowserTab, feet: Int, inches: Int) {
   tab.type("Distance", "{feet * 12 + inches}")
 }
 
-// The ticket's fourth case.
+// Leaves the Backyard's shared aim at 39 ft 6 in. The Farrier hangs as A, with 39 ft 10 in, and the
+// Half moon as B, with the coach's aims.
 fn aim_two_shoes() -> BrowserTab {
   tab = open_tab("/")
   tab.click("Practice")
@@ -58,24 +58,12 @@ test "a hung shoe starts from the shared aims, and then has its own" {
   for venue in Pitch.all {
     _ = settings_on(tab, venue.title)
     aim = coach.best_aim(Pattern.moon.shoe(), venue)
-    expect ["Distance", "Turn", "Line"].map(name => tab.value(name))
-      == ["{aim.distance}", "{aim.turn}", "{aim.line}"]
+    expect slider_values(tab) == ["{aim.distance}", "{aim.turn}", "{aim.line}"]
   }
 
   choose(tab, "League")
   expect settings_on(tab, "Backyard")[0] == "39 ft 6 in"
   expect tab.is_visible("This aim is for every shape that isn't on the rack.")
-}
-
-data Season { record: Record }
-Season is json.Json
-
-// Throws, and returns the distance that the throw was saved with.
-fn throw_in_match(tab: BrowserTab) -> Int? {
-  tab.click(css("#next-move"))
-  expect becomes_true(20s, () => tab.count(css(".flying")) == 0)
-  json.try_decode<Season>(tab.stored(:local, "season") else "")?.record.exchanges
-    .last()?.own.aim.distance
 }
 
 test "a match uses and changes its own shoe's aims, and the shared ones once that's removed" {
@@ -84,7 +72,7 @@ test "a match uses and changes its own shoe's aims, and the shared ones once tha
   tab.set_frame_rate(4)
   put_on_anvil(tab, "B")
   for step in ["Match", "Play Marge"] { tab.click(step) }
-  expect throw_in_match(tab) == 463
+  expect throw_in_match(tab).own.aim.distance == 463
   (card, outline) =
     (tab.texts(css(".scorecard td")), tab.attribute(css(".chalk .outline"), "points"))
   expect outline == iron.center_line(Pattern.moon.bar().joints())
@@ -102,7 +90,7 @@ test "a match uses and changes its own shoe's aims, and the shared ones once tha
   tab.click("Match")
   expect tab.attribute(css(".chalk .outline"), "points") == outline
   expect tab.texts(css(".scorecard td")) == card and settings(tab)[0] == "39 ft 6 in"
-  expect throw_in_match(tab) == 474
+  expect throw_in_match(tab).own.aim.distance == 474
 }
 
 // The names of the hung shoes that have an aim of their own, and whether a shared one is saved.

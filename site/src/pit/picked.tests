@@ -1,64 +1,22 @@
 import random
 import test_tabs { BrowserTab, becomes_true, css, open_tab, wait }
-import ../forge/forge { opening }
-import ../parts/iron
-import ../rack/wall {
-  hang_pattern, open_three, put_on_anvil, remove_shoe, try_to_rename, wait_for_figures,
+import ../helpers {
+  all_saved, anvils_shoe, chalk, choose_and_pause, drawn, hang_pattern, hang_three, open_coached,
+  open_three, opening, practice_with_league, put_on_anvil, remove_shoe, settings, try_to_rename,
+  wait_for_figures,
 }
 import ../rules/patterns { Pattern }
 import ../rules/rack
 
 with test_tabs
 
-const anvil = "The anvil's shoe"
 const usual_aim: List<Text> = ["39 ft 2 in", "1.25 turns", "Straight"]
-
-fn hang_three() -> BrowserTab {
-  tab = open_tab("/")
-  for (pattern, name) in [("Farrier", "Old faithful"), ("Half moon", "Wide"), ("Crook", "Hook")] {
-    hang_pattern(tab, pattern, name)
-  }
-
-  tab
-}
-
-fn practice_with_league(tab: BrowserTab) -> BrowserTab {
-  tab.set_frame_rate(4)
-  for step in ["Forge", "League", "Practice"] { tab.click(step) }
-  tab
-}
-
-// The ticket's cases begin like this. Those that don't need Wide's aims skip the wait for them.
-fn open_coached() -> BrowserTab {
-  tab = hang_three()
-  tab.click("Rack")
-  expect becomes_true(70s, () => tab.is_enabled("Use the coach's aims for Wide"))
-  tab.click("Use the coach's aims for Wide")
-  practice_with_league(tab)
-}
-
-fn open_practice() -> BrowserTab { practice_with_league(open_three()) }
-
-// A click that came at once could be the second half of a double click on the list.
-pub fn pick_and_pause(tab: BrowserTab, list: Str, name: Str) {
-  tab.type(list, name)
-  wait(600ms)
-}
 
 fn choices(tab: BrowserTab) -> List<Text> { tab.texts(css(".shoe-list option")) }
 
 fn picked_name(tab: BrowserTab) -> Text {
   tab.texts(css(".shoe-list option[value='{tab.value("Shoe")}']")).join("")
 }
-
-fn settings(tab: BrowserTab) -> List<Text> { tab.texts(css(".slider b")) }
-
-fn drawn(tab: BrowserTab, selector: Str) -> Pattern? {
-  points = try tab.attribute(css(selector), "points")
-  Pattern.all.first_where(pattern => iron.center_line(pattern.bar().joints()) == points)
-}
-
-fn chalk(tab: BrowserTab) -> Pattern? { drawn(tab, ".chalk .outline") }
 
 fn throw_and_wait(tab: BrowserTab) {
   tab.click("Throw")
@@ -73,11 +31,12 @@ fn throws(tab: BrowserTab) -> List<Text> {
 test "the list offers the anvil's shoe and then the rack's, each with its outline and aim" {
   set_time_limit(120s)
   tab = open_coached()
-  expect choices(tab) == [anvil, "Old faithful", "Wide", "Hook"] and picked_name(tab) == anvil
+  expect choices(tab) == [anvils_shoe, "Old faithful", "Wide", "Hook"]
+    and picked_name(tab) == anvils_shoe
   expect settings(tab) == usual_aim
   tab.type("Shoe", "Wide")
   expect chalk(tab) == some(:moon) and settings(tab) == ["38 ft 7 in", "1.25 turns", "2.0 in left"]
-  tab.type("Shoe", anvil)
+  tab.type("Shoe", anvils_shoe)
   expect chalk(tab) == some(:league) and settings(tab) == usual_aim
 }
 
@@ -91,7 +50,7 @@ test "a pick keeps the pitch, and the coach aims the picked shoe alone" {
   tab.type("Shoe", "Wide")
   expect tab.texts(css("h2")) == ["Hardpan Hill"]
   expect settings(tab) == ["38 ft 7 in", "1.25 turns", "3.0 in left"]
-  for name in ["Old faithful", anvil] {
+  for name in ["Old faithful", anvils_shoe] {
     tab.type("Shoe", name)
     expect settings(tab) == usual_aim
   }
@@ -99,14 +58,14 @@ test "a pick keeps the pitch, and the coach aims the picked shoe alone" {
   tab.type("Shoe", "Wide")
   tab.reload()
   for step in ["Practice", "Hardpan Hill"] { tab.click(step) }
-  expect picked_name(tab) == anvil
+  expect picked_name(tab) == anvils_shoe
   tab.type("Shoe", "Hook")
   expect settings(tab) == ["39 ft 2 in", "1.17 turns", "1.0 in right"]
 }
 
 test "picking another shape in mid-flight clears the pit, and starts the count over" {
   set_time_limit(120s)
-  tab = open_practice()
+  tab = practice_with_league(open_three())
   tab.type("Shoe", "Hook")
   for _ in 0..2 { throw_and_wait(tab) }
   expect throws(tab) == ["2 throws"] and drawn(tab, ".pit .resting .edge") == some(:crook)
@@ -138,14 +97,14 @@ test "a volley is of the picked shoe, and stays only while the shape does" {
 test "a pick outlasts the rack but not the forge, and leaves the anvil and its steps alone" {
   set_time_limit(120s)
   tab = practice_with_league(hang_three())
-  pick_and_pause(tab, "Shoe", "Hook")
+  choose_and_pause(tab, "Shoe", "Hook")
   for step in ["Rack", "Practice"] { tab.click(step) }
   expect picked_name(tab) == "Hook"
   tab.click("Forge")
   expect drawn(tab, ".anvil .edge") == some(:league)
   expect opening(tab) == ["3.5 in"] and tab.is_checked("Mirror")
   tab.click("Practice")
-  expect picked_name(tab) == anvil and chalk(tab) == some(:league)
+  expect picked_name(tab) == anvils_shoe and chalk(tab) == some(:league)
   for step in ["Forge", "Undo"] { tab.click(step) }
   expect drawn(tab, ".anvil .edge") == some(:crook)
   expect opening(tab) == ["4.6 in"] and not tab.is_checked("Mirror")
@@ -156,26 +115,26 @@ test "putting a shoe on the anvil picks the anvil's, even if it was there alread
   (name, pattern): (Text, Pattern) =
     each(("Old faithful", :farrier), ("Wide", :moon), ("Hook", :crook))
   tab.click("Practice")
-  pick_and_pause(tab, "Shoe", "Hook")
+  choose_and_pause(tab, "Shoe", "Hook")
   put_on_anvil(tab, name)
   tab.click("Practice")
-  expect picked_name(tab) == anvil and chalk(tab) == some(pattern)
+  expect picked_name(tab) == anvils_shoe and chalk(tab) == some(pattern)
 }
 
 test "a pick is its tab's own, follows a new name, and ends for good when its shoe is removed" {
   set_time_limit(120s)
-  (first, second) = (open_practice(), open_tab("/"))
+  (first, second) = (practice_with_league(open_three()), open_tab("/"))
   second.set_frame_rate(1)
   second.click("Practice")
   first.type("Shoe", "Hook")
-  expect picked_name(second) == anvil
+  expect picked_name(second) == anvils_shoe
   throw_and_wait(first)
 
   second.click("Rack")
   expect try_to_rename(second, "Hook", "Claw") == []
   expect picked_name(first) == "Claw" and throws(first) == ["1 throw"]
   remove_shoe(second, "Claw")
-  expect picked_name(first) == anvil and chalk(first) == some(:league) and throws(first) == []
+  expect picked_name(first) == anvils_shoe and chalk(first) == some(:league) and throws(first) == []
 
   first.type("Shoe", "Wide")
   first.hide()
@@ -183,11 +142,11 @@ test "a pick is its tab's own, follows a new name, and ends for good when its sh
   hang_pattern(second, "Half moon", "Wide")
   second.click("League")
   first.show()
-  expect picked_name(first) == anvil and chalk(first) == some(:league)
+  expect picked_name(first) == anvils_shoe and chalk(first) == some(:league)
 }
 
 test "the list works by keyboard, and keeps the focus" {
-  tab = open_practice()
+  tab = practice_with_league(open_three())
   (room, outline) = each(("Practice", ".chalk .outline"), ("Match", ".entry .edge"))
   tab.click(room)
   tab.focus("Shoe")
@@ -212,7 +171,7 @@ test "a match is played with the shoe that was picked in practice, at its own ai
 
 test "a match keeps its shoe whatever becomes of the pick, which is for the next one" {
   set_time_limit(120s)
-  tab = open_practice()
+  tab = practice_with_league(open_three())
   tab.click("Match")
   tab.type("Shoe", "Wide")
   tab.click("Play Marge")
@@ -259,24 +218,20 @@ test "neither room has the list until a shoe is hung, and the longest name then 
   for room in ["Practice", "Match"] {
     tab.click(room)
     tab.type("Shoe", name)
-    expect tab.is_visible("Shoe") and choices(tab) == [anvil, name]
+    expect tab.is_visible("Shoe") and choices(tab) == [anvils_shoe, name]
     expect not tab.overflows_horizontally(css("html, .panel"))
     wait(600ms)
   }
 }
 
-fn all_saved(tab: BrowserTab) -> List<(Text, Text?)> {
-  tab.stored_keys(:local).map(key => (key, tab.stored(:local, key)))
-}
-
 test "aiming a picked shoe that's gone, though this tab hasn't heard, leaves the anvil's aim alone" {
-  tab = open_practice()
+  tab = practice_with_league(open_three())
   tab.type("Shoe", "Hook")
   shoes = rack.read(tab.stored(:local, "rack") else "") else panic("any text can be read")
   tab.store(:local, "rack", rack.write(shoes[..2]), is_heard: false)
   before = all_saved(tab)
   tab.click("Ask the coach")
-  expect picked_name(tab) == anvil and chalk(tab) == some(:league)
+  expect picked_name(tab) == anvils_shoe and chalk(tab) == some(:league)
   expect settings(tab) == usual_aim and all_saved(tab) == before
 }
 
@@ -310,7 +265,7 @@ test "whatever another tab does, a pick saves nothing, and the shoe and aim on s
     } else {
       pick = if rng.chance(0.8) { some(pattern) } else { none }
       before = all_saved(tab)
-      tab.type("Shoe", pick.map(hung => hung.title) else anvil)
+      tab.type("Shoe", pick.map(hung => hung.title) else anvils_shoe)
       expect all_saved(tab) == before
     }
 
@@ -393,7 +348,7 @@ test "a match whose hung shoe is removed doesn't say that the anvil's has change
   tab = open_tab("/")
   hang_pattern(tab, "Half moon", "Wide")
   for step in ["League", "Match"] { tab.click(step) }
-  pick_and_pause(tab, "Shoe", "Wide")
+  choose_and_pause(tab, "Shoe", "Wide")
   tab.click("Play Marge")
   remove_shoe(tab, "Wide")
   tab.click("Match")
@@ -403,12 +358,12 @@ test "a match whose hung shoe is removed doesn't say that the anvil's has change
 
 test "whatever becomes of the rack and the anvil, each sentence of a match's note is true" {
   set_time_limit(120s)
-  (entered, list_choice) = each((Pattern.moon, "Wide"), (Pattern.league, anvil))
+  (entered, list_choice) = each((Pattern.moon, "Wide"), (Pattern.league, anvils_shoe))
   (is_removed, on_anvil) = (each(true, false), each(Pattern.league, Pattern.moon, Pattern.crab))
   tab = open_tab("/")
   hang_pattern(tab, "Half moon", "Wide")
   for step in ["League", "Match"] { tab.click(step) }
-  pick_and_pause(tab, "Shoe", list_choice)
+  choose_and_pause(tab, "Shoe", list_choice)
   tab.click("Play Marge")
   if is_removed { remove_shoe(tab, "Wide") }
   for step in ["Forge", on_anvil.title, "Match"] { tab.click(step) }

@@ -1,5 +1,6 @@
 import math { pi }
 import test_tabs { BrowserTab, becomes_true, css, open_tab, wait }
+import ../helpers { numbers_in, settings, slider_values }
 import ../rules/geometry { Vector }
 import ../rules/patterns { Pattern }
 
@@ -10,14 +11,6 @@ fn open_practice() -> BrowserTab {
   tab.set_frame_rate(10)
   tab.click("Practice")
   tab
-}
-
-fn settings(tab: BrowserTab) -> List<Text> { tab.texts(css(".slider b")) }
-
-fn numbers_in(tab: BrowserTab, selector: Str, attribute: Str) -> List<F64> {
-  text = tab.attribute(css(selector), attribute) else panic("{selector} has no {attribute}")
-  words = text.replace("(", " ").replace(")", " ").replace(",", " ").replace(";", " ")
-  words.words().list().filter_map(word => word.to_float())
 }
 
 test "the sliders move the chalk outline, and each pitch remembers its own aim" {
@@ -190,8 +183,7 @@ test "a volley is thrown at the chosen pitch, and the coach aims for that one" {
   for step in ["The Twins", "Ask the coach"] { tab.click(step) }
   aim = coach.best_aim(Pattern.lyre.shoe(), :twins)
   expect aim != coach.best_aim(Pattern.lyre.shoe(), :backyard)
-  expect [tab.value("Distance"), tab.value("Turn"), tab.value("Line")]
-    == ["{aim.distance}", "{aim.turn}", "{aim.line}"]
+  expect slider_values(tab) == ["{aim.distance}", "{aim.turn}", "{aim.line}"]
 }
 
 test "the hand strays no further in practice than the player's does in a match" {

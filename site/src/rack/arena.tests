@@ -1,23 +1,22 @@
 import test_tabs { BrowserTab, css, open_tab, wait }
-import ../pit/picked { pick_and_pause }
+import ../helpers {
+  all_saved, anvils_shoe, choose_and_pause, hang_pattern, open_rack, open_three, put_on_anvil,
+  remove_shoe, try_to_rename, wait_for_figures,
+}
 import ../rules/patterns { Pattern }
 import ../rules/rack { Hung }
 import ../rules/shapes
 import ../rules/showdown { settled }
-import ./wall {
-  hang_pattern, open_rack, open_three, put_on_anvil, remove_shoe, try_to_rename, wait_for_figures,
-}
 
 with test_tabs
 
-const anvil = "The anvil's shoe"
 const start = "Start the showdown"
 const cleared = "A shoe was changed or removed, so there's no result"
 
 fn begin(tab: BrowserTab, first: Str, second: Str) {
   tab.click("Rack")
   tab.type("First shoe", first)
-  pick_and_pause(tab, "Second shoe", second)
+  choose_and_pause(tab, "Second shoe", second)
   tab.click(start)
 }
 
@@ -41,10 +40,6 @@ fn shows_nothing(tab: BrowserTab) -> Bool {
   tab.count(css(".result, progress")) == 0 and tab.is_visible(start)
 }
 
-fn all_saved(tab: BrowserTab) -> List<Text?> {
-  tab.stored_keys(:local).map(key => tab.stored(:local, key))
-}
-
 test "the half moon is called better than the league shoe, and nothing that's saved changes" {
   set_time_limit(120s)
   tab = open_three()
@@ -53,7 +48,7 @@ test "the half moon is called better than the league shoe, and nothing that's sa
   }
 
   before = all_saved(tab)
-  shown = hold(tab, "Wide", anvil)
+  shown = hold(tab, "Wide", anvils_shoe)
   expect shown[0][0] + shown[1][0] == 500 and 375 <= shown[0][0] <= 450
   expect verdict(tab) == "Wide is the better" and all_saved(tab) == before
 
@@ -82,7 +77,7 @@ test "a shape is level with itself, and a showdown stops when another tab change
   set_time_limit(120s)
   tab = open_three()
   for step in ["Forge", "Half moon"] { tab.click(step) }
-  shown = hold(tab, "Wide", anvil)
+  shown = hold(tab, "Wide", anvils_shoe)
   expect shown[0] == shown[1] and shown[0][0] == 250 and shown[0].size == 7
   expect verdict(tab) == "Too close to call"
 
@@ -130,7 +125,7 @@ test "a showdown shows its progress, goes on in other rooms, and can be stopped 
 test "a result outlasts what doesn't touch its shapes, but not a change that's then undone" {
   set_time_limit(120s)
   tab = open_three()
-  shown = hold(tab, "Wide", anvil)
+  shown = hold(tab, "Wide", anvils_shoe)
   expect try_to_rename(tab, "Wide", "Moon") == []
   remove_shoe(tab, "Old faithful")
   hang_pattern(tab, "Farrier", "Again")
@@ -152,7 +147,7 @@ test "a showdown stops if one of its shoes is removed or another is picked, and 
   match each("here", "another tab", "pick") {
     "here" => remove_shoe(tab, "Hook")
     "another tab" => remove_shoe(open_tab("/"), "Wide")
-    else => pick_and_pause(tab, "Second shoe", "Old faithful")
+    else => choose_and_pause(tab, "Second shoe", "Old faithful")
   }
 
   expect shows_nothing(tab)

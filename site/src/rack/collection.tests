@@ -1,8 +1,8 @@
 import json
 import test_tabs { BrowserTab, css, open_tab }
+import ../helpers { hang_pattern, names, open_three, remove_shoe, try_to_hang, try_to_rename }
 import ../rules/bar { Bar }
 import ../rules/patterns { Pattern }
-import ./wall { hang_pattern, names, open_three, remove_shoe, try_to_hang, try_to_rename }
 
 with test_tabs
 

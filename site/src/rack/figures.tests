@@ -1,6 +1,6 @@
 import test_tabs { BrowserTab, css, wait }
+import ../helpers { open_rack, open_three, put_on_anvil, remove_shoe, wait_for_figures }
 import ../rules/patterns { Pattern }
-import ./wall { open_rack, open_three, put_on_anvil, remove_shoe, wait_for_figures }
 
 with test_tabs
 

@@ -1,60 +1,10 @@
-import test_tabs { BrowserTab, becomes_true, css, open_blank_tab, open_tab }
-import ../forge/forge { opening, outline }
-import ../rules/patterns { Pattern }
+import test_tabs { BrowserTab, css, open_tab }
+import ../helpers {
+  hang_pattern, names, open_three, opening, outline, put_on_anvil, remove_shoe, three, try_to_hang,
+  try_to_rename,
+}
 
 with test_tabs
-
-// Tries to hang what's on the anvil, and returns the reason if that's refused.
-pub fn try_to_hang(tab: BrowserTab, name: Str) -> List<Text> {
-  tab.type("Name", name)
-  tab.click("Hang it")
-  tab.texts(css(".refusal"))
-}
-
-pub fn hang_pattern(tab: BrowserTab, pattern: Str, name: Str) {
-  for step in ["Forge", pattern] { tab.click(step) }
-  expect try_to_hang(tab, name) == []
-}
-
-const three: List<Hung> = [
-  Hung { name: "Old faithful", bar: Pattern.farrier.bar() },
-  Hung { name: "Wide", bar: Pattern.moon.bar() },
-  Hung { name: "Hook", bar: Pattern.crook.bar() },
-]
-
-pub fn open_rack(shoes: List<Hung>) -> BrowserTab {
-  tab = open_blank_tab()
-  tab.store(:local, "rack", rack.write(shoes))
-  tab.visit("/")
-  tab.click("Rack")
-  tab
-}
-
-pub fn open_three() -> BrowserTab { open_rack(three) }
-
-pub fn names(tab: BrowserTab) -> List<Text> {
-  tab.click("Rack")
-  tab.texts(css(".tag h3"))
-}
-
-pub fn put_on_anvil(tab: BrowserTab, name: Str) {
-  for step in ["Rack", "Put on the anvil: {name}"] { tab.click(step) }
-}
-
-pub fn remove_shoe(tab: BrowserTab, name: Str) {
-  for step in ["Rack", "Remove {name}", "Remove"] { tab.click(step) }
-}
-
-// Returns the reason, and leaves the dialog, if the name is refused.
-pub fn try_to_rename(tab: BrowserTab, name: Str, new_name: Str) -> List<Text> {
-  tab.click("Rename {name}")
-  expect tab.value("Name") == name and tab.is_focused("Name")
-  tab.type("Name", new_name)
-  tab.press("enter")
-  reason = tab.texts(css(".refusal"))
-  if not reason.is_empty() { tab.press("escape") }
-  reason
-}
 
 fn column(tab: BrowserTab, number: Int) -> List<Text> {
   tab.texts(css(".shoes td:nth-child({number})"))
@@ -62,10 +12,6 @@ fn column(tab: BrowserTab, number: Int) -> List<Text> {
 
 fn outlines_of(tab: BrowserTab) -> List<Text?> {
   [1, 2, 3].map(row => tab.attribute(css(".shoes tr:nth-child({row}) .edge"), "points"))
-}
-
-pub fn wait_for_figures(tab: BrowserTab) {
-  expect becomes_true(70s, () => tab.count(css(".waiting")) == 0)
 }
 
 test "shoes hang in order, under their trimmed names, and outlast a reload" {
