@@ -2,7 +2,7 @@
 import random
 import test_tabs { BoundingBox, BrowserTab, becomes_true, css, open_blank_tab, wait }
 import ./helpers { hang_pattern, next_move, settings }
-import ./rules/coach { s_for_clay }
+import ./rules/shapes { s_for_clay }
 
 with test_tabs
 

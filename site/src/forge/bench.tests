@@ -1,7 +1,8 @@
 import test_tabs { BrowserTab, becomes_true, css, open_tab, wait }
 import ../helpers { slider_values }
-import ../rules/coach { deep_hooks, s_for_clay, s_for_sand }
+import ../rules/coach
 import ../rules/patterns { Pattern }
+import ../rules/shapes { deep_hooks, s_for_clay, s_for_sand }
 import ../rules/throw { Aim }
 
 with test_tabs

@@ -1,5 +1,7 @@
+import json
 import test_tabs { BrowserTab, css, open_tab }
 import ../helpers { numbers_in, opening, outline }
+import ../rules/shapes { crossed }
 
 with test_tabs
 
@@ -91,8 +93,7 @@ test "a pattern can be undone and redone" {
 test "a crossed bar that's put into storage never becomes the shoe" {
   tab = open_tab("/")
   tab.click("Crook")
-  arm = "[10,20,20,20,20,20,10,10,0,0,0,0,0,0,0]"
-  tab.store(:local, "shoe", "\{\"bar\":\{\"left\":{arm},\"right\":{arm}}}")
+  tab.store(:local, "shoe", "\{\"bar\":{json.encode(crossed)}}")
   expect opening(tab) == ["3.5 in"]
   tab.click("Undo")
   expect opening(tab) == ["4.6 in"]

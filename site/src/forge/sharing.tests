@@ -1,5 +1,6 @@
 import test_tabs { css, open_tab }
 import ../rules/patterns { Pattern }
+import ../rules/shapes { crossed }
 
 with test_tabs
 
@@ -27,8 +28,7 @@ test "a link carries the shoe to a friend, who can copy it or play against it" {
 }
 
 test "a link to a crossed or damaged shoe is refused" {
-  crossed = "323c3c3c3c3c323228282828282828".repeat(2)
-  tab = open_tab("/?shoe={each(crossed, "horse")}")
+  tab = open_tab("/?shoe={each(stamp.write(crossed), "horse")}")
   expect tab.has_text(css(".alert"), "The shoe in that link was refused.")
   tab.click("Match")
   expect tab.count(css(".rival")) == 3

@@ -1,6 +1,7 @@
 import random
 import test_tabs { BrowserTab, open_blank_tab, open_tab }
 import ../helpers { opening, outline }
+import ../rules/shapes { crossed }
 import ../rules/stamp
 
 with test_tabs
@@ -76,7 +77,7 @@ fn stored_steps(tab: BrowserTab) -> Text {
 }
 
 test "a saved step that's crossed, too wide or no bar at all is passed over, in both directions" {
-  damaged = each("323c3c3c3c3c323228282828282828".repeat(2), "28".repeat(30), "ff".repeat(30))
+  damaged = each(stamp.write(crossed), "28".repeat(30), "ff".repeat(30))
   is_undoing = each(true, false)
   tab = open_tab("/")
   for button in ["Crook", "Lyre", "Half moon"] { tab.click(button) }

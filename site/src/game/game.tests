@@ -1,5 +1,8 @@
+import json
 import test_tabs { BrowserTab, becomes_true, css, open_tab, wait }
 import ../helpers { make_move, next_move, settings }
+import ../rules/patterns { Pattern }
+import ../rules/shapes { crossed }
 
 with test_tabs
 
@@ -151,8 +154,8 @@ test "two tabs play one match" {
 test "a saved match with a crossed shoe is set aside, and doesn't block a new one" {
   tab = start_match("Marge")
   saved = tab.stored(:local, "season") else ""
-  farrier = "[4,10,13,15,15,13,10,8,5,4,3,2,2,1,0]"
-  tab.store(:local, "season", saved.replace(farrier, "[10,20,20,20,20,20,10,10,0,0,0,0,0,0,0]"))
+  farrier = json.encode(Pattern.farrier.bar())
+  tab.store(:local, "season", saved.replace(farrier, json.encode(crossed)))
   tab.click("Play The Smith")
   expect tab.is_visible("Throw your first shoe")
 }

@@ -3,10 +3,10 @@
 import test_tabs { BrowserTab, becomes_true, css, open_tab }
 import ../helpers { next_move, numbers_in, saved_record, throw_in_match }
 import ../pit/controls { lie_text }
-import ../rules/coach { s_for_clay, stamped }
+import ../rules/coach
 import ../rules/patterns { Pattern }
 import ../rules/pitch { Pitch }
-import ../rules/shapes
+import ../rules/shapes { s_for_clay, stamped }
 import ../rules/verdict { Shot }
 
 with test_tabs

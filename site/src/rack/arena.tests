@@ -5,8 +5,8 @@ import ../helpers {
 }
 import ../rules/patterns { Pattern }
 import ../rules/rack { Hung }
+import ../rules/settling { settled }
 import ../rules/shapes
-import ../rules/showdown { settled }
 
 with test_tabs
 

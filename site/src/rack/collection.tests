@@ -1,8 +1,8 @@
 import json
 import test_tabs { BrowserTab, css, open_tab }
 import ../helpers { hang_pattern, names, open_three, remove_shoe, try_to_hang, try_to_rename }
-import ../rules/bar { Bar }
 import ../rules/patterns { Pattern }
+import ../rules/shapes { crossed }
 
 with test_tabs
 
@@ -19,7 +19,6 @@ test "two tabs fill one rack, and a shoe that's spoiled in storage is left out b
     expect names(tab) == ["Old faithful", "Wide", "Hook", "L", "Y"]
   }
 
-  crossed = Bar.symmetric([10, 20, 20, 20, 20, 20, 10, 10, 0, 0, 0, 0, 0, 0, 0])
   expect shoe.flaw_of(crossed) == some(:crosses_itself)
   (spoiled, is_reloaded) = each((json.encode(crossed), true), (`{"left":[4,9`, false))
   first.store(:local, "rack", stored_rack(first).replace(json.encode(Pattern.moon.bar()), spoiled))

@@ -3,8 +3,7 @@ import ./geometry { Vector }
 import ./patterns { Pattern }
 import ./ringer
 import ./rival { Rival }
-import ./shapes
-import ./stamp
+import ./shapes { deep_hooks, s_for_clay, s_for_sand, stamped }
 
 fn ringers_in_100(shoe: Shoe, pitch: Pitch, aim: Aim) -> Int {
   volley(shoe, pitch, aim, 100, first_luck: 5000).count(shot => shot.lie == :ringer)
@@ -32,11 +31,6 @@ test "every aim that's entered gets into the first round" {
 
   expect search.round == 1
 }
-
-pub const s_for_clay = "282828283c3d40383739423936303c282828280e0d091315120712161e0e"
-pub const s_for_sand = "28282828433639464132414345313628282828131d1b101420141311211d"
-
-pub fn stamped(text: Str) -> Shoe { stamp.read_shoe(text) else panic("it's legal") }
 
 test "the coach finds a good throw for an S" {
   (text, pitch, least) = each((s_for_clay, Pitch.clay, 65), (s_for_sand, Pitch.backyard, 35))
@@ -71,9 +65,6 @@ test "a shoe is tried all the way round exactly if it crosses the line between i
     expect aims == usual_aims(shoe)
   }
 }
-
-// The farrier's shoe, with both tips pulled down behind its balance point.
-pub const deep_hooks = "242d323739393838383d4e50505030242d323739393838383d4e50505030"
 
 test "the coach throws a shoe with deep hooks open side first" {
   shoe = stamped(deep_hooks)

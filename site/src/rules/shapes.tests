@@ -1,11 +1,24 @@
 // Shoes for other tests to try, which are nothing like the ready-made ones. Few bars pass
-// inspection, so each maker draws from its seed until one does.
+// inspection, so each `any_` shoe is drawn from its seed until one does.
 import random
 import ./bar { Arm, Bar, Bend }
 import ./bending { Grip }
 import ./geometry { Vector }
 import ./patterns { Pattern }
 import ./shoe { Shoe }
+import ./stamp
+
+// Its arms cross, though its tips are far enough apart.
+pub const crossed = Bar.symmetric([10, 20, 20, 20, 20, 20, 10, 10, 0, 0, 0, 0, 0, 0, 0])
+
+// These are stamps, as in a link. Each S rings well on the ground that it's named for.
+pub const s_for_clay = "282828283c3d40383739423936303c282828280e0d091315120712161e0e"
+pub const s_for_sand = "28282828433639464132414345313628282828131d1b101420141311211d"
+
+// The farrier's shoe, with both tips pulled down behind its balance point.
+pub const deep_hooks = "242d323739393838383d4e50505030242d323739393838383d4e50505030"
+
+pub fn stamped(text: Str) -> Shoe { stamp.read_shoe(text) else panic("it's legal") }
 
 pub fn forged(bar: Bar) -> Shoe {
   Shoe.forge(bar) catch flaw { panic("the bar was refused as {flaw.name}") }

@@ -1,11 +1,10 @@
 import random
 import ./patterns { Pattern }
-import ./shapes { any_bar }
+import ./shapes { any_bar, crossed }
 
 test "every pattern is a legal shoe" { expect flaw_of(each(Pattern.all).bar()) is none }
 
 test "arms that cross are refused as crossing, even though their tips are far enough apart" {
-  crossed = Bar.symmetric([10, 20, 20, 20, 20, 20, 10, 10, 0, 0, 0, 0, 0, 0, 0])
   expect 1.2 < opening_of(crossed.joints()) < 7.0
   expect flaw_of(crossed) == some(Flaw.crosses_itself)
 }

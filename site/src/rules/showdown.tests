@@ -1,17 +1,13 @@
 import ./patterns { Pattern }
 import ./scoring { Pair }
+import ./settling { settled }
 import ./shapes
 import ./verdict
 
-pub fn settled(first: Shoe, second: Shoe) -> Showdown {
-  var showdown = Showdown(first, second)
-  while not showdown.is_over() { showdown = showdown.next() }
-  showdown
-}
-
 data Tally { wins: Int = 0, points: [Int; 6] = [0; 6] }
 
-// The ticket's words, with no Contest, Card or steps. Also returns how many innings were extra.
+// A showdown as README.md describes it, with no Contest, Card or steps. Also returns how many
+// innings were extra.
 fn plain_showdown(shoes: [Shoe], matches: Int) -> (List<Tally>, Int) {
   aims = shoes.map(shoe => Pitch.all.map(pitch => coach.best_aim(shoe, pitch)))
   var tallies = List.filled(2, Tally {}), extra_innings = 0
