@@ -1,6 +1,6 @@
-// What fits on a small screen, and whether it can be scrolled safely.
+// What fits on a small screen, and what fingers do to it.
 import random
-import test_tabs { BoundingBox, BrowserTab, becomes_true, css, open_blank_tab, wait }
+import test_tabs { BoundingBox, BrowserTab, becomes_true, css, open_blank_tab, open_tab, wait }
 import ./helpers { hang_pattern, next_move, settings }
 import ./rules/shapes { s_for_clay }
 
@@ -118,6 +118,29 @@ test "so does any other screen, even with the longest name and a friend's shoe t
   see_every_room(open_on(screen, "W".repeat(24), address: "/?shoe={s_for_clay}"), screen)
 }
 
+test "every room fits a phone" {
+  tab = open_tab("/")
+  tab.resize(360, 740)
+  for step in ["Forge", "Rack", "Practice", "Match", "Play Marge"] {
+    tab.click(step)
+    expect not tab.overflows_horizontally(css("html"))
+  }
+}
+
+test "on a phone, a played inning's reports and points are all in view" {
+  tab = open_tab("/")
+  (width, height) = each((360, 740), (667, 375), (844, 390))
+  tab.resize(width, height)
+  tab.set_frame_rate(4)
+  for step in ["Match", "Play Cousin Pip", "Throw your first shoe", "Throw your second shoe"] {
+    tab.click(step)
+    wait(12s)
+  }
+
+  expect not tab.bounding_box(css(".reports")).overlaps(tab.bounding_box(css(".turn")))
+  expect not tab.overflows_horizontally(css(".scorecard"))
+}
+
 // Slides a finger between two points of the screen.
 fn swipe(tab: BrowserTab, x: F64, from: F64, to: F64) {
   tab.finger_down(css("body"), x, from - tab.bounding_box(css("body")).y)
@@ -164,4 +187,37 @@ test "a swipe that begins on a slider scrolls and keeps the aim, but one along i
     tab.finger_up()
     expect settings(tab) != before
   }
+}
+
+test "whatever a second finger does, a drag ends as it would have without it" {
+  set_time_limit(120s)
+  (room, key, drawing, from, to) = each(
+    ("Forge", "shoe", css(".anvil"), (2.03, -7.25), (1.3, -6.65)),
+    ("Practice", "aims", css(".pit"), (-10.0, 0.0), (-14.0, 3.0)),
+    ("Practice", "aims", css(".pit"), (-3.0, 0.0), (-10.0, 7.0)),
+  )
+
+  lifts_first = each(true, false)
+  var outcomes = List<Text?>()
+  for fingers in 1..=2 {
+    tab = open_tab("/", browser: "{fingers}")
+    tab.click(room)
+    tab.finger_down(drawing, from.0, from.1)
+    if fingers == 2 {
+      tab.finger_down(drawing, -2.03, -7.25, finger: 2)
+      tab.finger_move(drawing, -3.0, -5.0, finger: 2)
+      if lifts_first { tab.finger_up(finger: 2) }
+    }
+
+    tab.finger_move(drawing, to.0, to.1)
+    tab.finger_up()
+    if fingers == 2 and not lifts_first {
+      tab.finger_move(drawing, -4.0, -4.0, finger: 2)
+      tab.finger_up(finger: 2)
+    }
+
+    outcomes.push(tab.stored(:local, key))
+  }
+
+  expect outcomes[0] is not none and outcomes[1] == outcomes[0]
 }

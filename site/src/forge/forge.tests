@@ -146,3 +146,15 @@ test "bends build on each other, and can be undone, when storage is full" {
     tab.click("Undo")
   }
 }
+
+test "a finger bends the bar, a second one is ignored, and a touch that's canceled changes nothing" {
+  tab = open_tab("/")
+  tab.finger_down(css(".anvil"), 2.03, -7.25)
+  tab.finger_down(css(".anvil"), -2.03, -7.25, finger: 2)
+  tab.finger_move(css(".anvil"), 1.3, -6.65)
+  tab.finger_move(css(".anvil"), -3.0, -7.0, finger: 2)
+  tab.finger_up(finger: 2)
+  expect tab.texts(css(".opening")) == ["2.0 in"] and tab.is_disabled("Undo")
+  tab.cancel_touch()
+  expect tab.texts(css(".opening")) == ["3.5 in"] and tab.is_disabled("Undo")
+}

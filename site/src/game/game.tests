@@ -1,6 +1,8 @@
 import json
 import test_tabs { BrowserTab, becomes_true, css, open_tab, wait }
-import ../helpers { make_move, next_move, settings }
+import ../helpers {
+  anvils_shoe, chalk, choose_and_pause, hang_pattern, make_move, next_move, remove_shoe, settings,
+}
 import ../rules/patterns { Pattern }
 import ../rules/shapes { crossed }
 
@@ -196,4 +198,40 @@ test "a double click on a rival keeps the aim that was practiced" {
   tab = open_lobby()
   tab.double_click("Play Cousin Pip")
   expect settings(tab) == ["39 ft 2 in", "1.25 turns", "Straight"]
+}
+
+test "a match whose hung shoe is removed doesn't say that the anvil's has changed" {
+  tab = open_tab("/")
+  hang_pattern(tab, "Half moon", "Wide")
+  for step in ["League", "Match"] { tab.click(step) }
+  choose_and_pause(tab, "Shoe", "Wide")
+  tab.click("Play Marge")
+  remove_shoe(tab, "Wide")
+  tab.click("Match")
+  expect chalk(tab) == some(:moon)
+  expect tab.texts(css(".kept")) == ["This match keeps the shoe that it began with."]
+}
+
+test "whatever becomes of the rack and the anvil, each sentence of a match's note is true" {
+  set_time_limit(120s)
+  (entered, list_choice) = each((Pattern.moon, "Wide"), (Pattern.league, anvils_shoe))
+  (is_removed, on_anvil) = (each(true, false), each(Pattern.league, Pattern.moon, Pattern.crab))
+  tab = open_tab("/")
+  hang_pattern(tab, "Half moon", "Wide")
+  for step in ["League", "Match"] { tab.click(step) }
+  choose_and_pause(tab, "Shoe", list_choice)
+  tab.click("Play Marge")
+  if is_removed { remove_shoe(tab, "Wide") }
+  for step in ["Forge", on_anvil.title, "Match"] { tab.click(step) }
+
+  note = tab.texts(css(".kept")).join("")
+  expect note.is_empty() == (on_anvil == entered)
+  for sentence in note.split('.') {
+    expect match sentence.trim() {
+      "" => true
+      "This match keeps the shoe that it began with" => chalk(tab) == some(entered)
+      "You can pick another for the next" => not is_removed
+      else => false
+    }
+  }
 }

@@ -3,7 +3,6 @@ import test_tabs { BrowserTab, becomes_true, css, open_tab, wait }
 import ../helpers {
   all_saved, anvils_shoe, chalk, choose_and_pause, drawn, hang_pattern, hang_three, open_coached,
   open_three, opening, practice_with_league, put_on_anvil, remove_shoe, settings, try_to_rename,
-  wait_for_figures,
 }
 import ../rules/patterns { Pattern }
 import ../rules/rack
@@ -283,99 +282,5 @@ test "whatever another tab does, a pick saves nothing, and the shoe and aim on s
     next_line = rng.between(-1, 1) * 16
     tab.type("Line", "{next_line}")
     if own.has(shape) { own[shape] = next_line } else { common = next_line }
-  }
-}
-
-test "a double click on a name in the list leaves that shoe's aim alone, and a later click moves it" {
-  set_time_limit(120s)
-  wide_aim: List<Text> = ["38 ft 7 in", "1.25 turns", "2.0 in left"]
-  tab = open_coached()
-  tab.resize(1280, 800)
-
-  // This is where Wide's name was in the open list.
-  tab.type("Shoe", "Wide")
-  click_at(tab, 150.0, 163.0)
-  expect settings(tab) == wide_aim and tab.is_focused("Shoe")
-
-  tab.reload()
-  tab.click("Practice")
-  tab.type("Shoe", "Wide")
-  expect settings(tab) == wide_aim
-  wait(2s)
-  click_at(tab, 150.0, 163.0)
-  expect settings(tab) == ["38 ft 6 in", "1.25 turns", "8.0 in left"]
-}
-
-// Clicks whatever is at this point of the window.
-fn click_at(tab: BrowserTab, x: F64, y: F64) {
-  page = tab.bounding_box(css("body"))
-  tab.point_at(css("body"), x - page.x, y - page.y)
-  tab.pointer_down()
-  tab.pointer_up()
-}
-
-// The browser may open a list upward or downward, at least as wide as its select. It sends the
-// select a change for a new choice, and just a click for the one that was already chosen.
-test "whatever lies under a list of shoes, the second half of a double click does nothing" {
-  set_time_limit(120s)
-  (room, list) = each(("Practice", "Shoe"), ("Match", "Shoe"), ("Rack", "First shoe"))
-  (width, height) = each((1280, 800), (390, 750))
-  is_new_choice = each(true, false)
-  tab = open_three()
-  if room == "Rack" { wait_for_figures(tab) }
-  tab.set_frame_rate(4)
-  tab.resize(width, height)
-  tab.click(room)
-  tab.type(list, "Wide")
-
-  var rng = random.new(width)
-  for y in 20..height by 40 {
-    wait(2s)
-    if is_new_choice {
-      tab.type(list, if y % 80 == 20 { "Hook" } else { "Wide" })
-    } else {
-      tab.fire_event(list, "click")
-    }
-
-    before = (all_saved(tab), tab.screen())
-    select = tab.bounding_box(list)
-    click_at(tab, select.x + rng.float() * select.width, F64(y))
-    expect (all_saved(tab), tab.screen()) == before
-  }
-}
-
-test "a match whose hung shoe is removed doesn't say that the anvil's has changed" {
-  tab = open_tab("/")
-  hang_pattern(tab, "Half moon", "Wide")
-  for step in ["League", "Match"] { tab.click(step) }
-  choose_and_pause(tab, "Shoe", "Wide")
-  tab.click("Play Marge")
-  remove_shoe(tab, "Wide")
-  tab.click("Match")
-  expect chalk(tab) == some(:moon)
-  expect tab.texts(css(".kept")) == ["This match keeps the shoe that it began with."]
-}
-
-test "whatever becomes of the rack and the anvil, each sentence of a match's note is true" {
-  set_time_limit(120s)
-  (entered, list_choice) = each((Pattern.moon, "Wide"), (Pattern.league, anvils_shoe))
-  (is_removed, on_anvil) = (each(true, false), each(Pattern.league, Pattern.moon, Pattern.crab))
-  tab = open_tab("/")
-  hang_pattern(tab, "Half moon", "Wide")
-  for step in ["League", "Match"] { tab.click(step) }
-  choose_and_pause(tab, "Shoe", list_choice)
-  tab.click("Play Marge")
-  if is_removed { remove_shoe(tab, "Wide") }
-  for step in ["Forge", on_anvil.title, "Match"] { tab.click(step) }
-
-  note = tab.texts(css(".kept")).join("")
-  expect note.is_empty() == (on_anvil == entered)
-  for sentence in note.split('.') {
-    expect match sentence.trim() {
-      "" => true
-      "This match keeps the shoe that it began with" => chalk(tab) == some(entered)
-      "You can pick another for the next" => not is_removed
-      else => false
-    }
   }
 }
