@@ -118,6 +118,38 @@ test "so does any other screen, even with the longest name and a friend's shoe t
   see_every_room(open_on(screen, "W".repeat(24), address: "/?shoe={s_for_clay}"), screen)
 }
 
+fn size_of(tab: BrowserTab, drawing: Str) -> (Int, Int) {
+  box = tab.bounding_box(css(drawing))
+  (box.width.round().to_int_clamped(low: 0), box.height.round().to_int_clamped(low: 0))
+}
+
+type Placing = beside | below
+
+test "with a mouse, each layout gives the drawings their known sizes" {
+  set_time_limit(120s)
+  (window, anvil_size, pit_size, placing) = each(
+    ((1280, 800), (820, 547), (820, 506), Placing.beside),
+    ((1280, 450), (567, 378), (613, 378), Placing.beside),
+    ((900, 700), (780, 520), (556, 343), Placing.beside),
+    ((768, 1024), (744, 496), (744, 459), Placing.below),
+    ((844, 390), (477, 318), (500, 308), Placing.beside),
+    ((568, 320), (372, 248), (224, 138), Placing.beside),
+    ((320, 568), (296, 197), (296, 183), Placing.below),
+  )
+
+  tab = open_tab("/")
+  tab.resize(window.0, window.1)
+  expect size_of(tab, ".anvil") == anvil_size
+  tab.click("Practice")
+  expect size_of(tab, ".pit") == pit_size
+
+  (pit, button) = (tab.bounding_box(css(".pit")), tab.bounding_box("Throw"))
+  expect match placing {
+    :beside => button.x > pit.x + pit.width
+    :below => button.y > pit.y + pit.height and button.x < pit.x + pit.width
+  }
+}
+
 test "every room fits a phone" {
   tab = open_tab("/")
   tab.resize(360, 740)

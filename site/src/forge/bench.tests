@@ -1,5 +1,5 @@
 import test_tabs { BrowserTab, becomes_true, css, open_tab, wait }
-import ../helpers { slider_values }
+import ../helpers { hang_pattern, put_on_anvil, settings, slider_values, wait_for_figures }
 import ../rules/coach
 import ../rules/patterns { Pattern }
 import ../rules/shapes { deep_hooks, s_for_clay, s_for_sand }
@@ -9,6 +9,15 @@ with test_tabs
 
 fn wait_for_bench(tab: BrowserTab) {
   expect becomes_true(20s, () => tab.count(css(".overall b")) == 1)
+}
+
+// The ringers on each pitch and then the percentage, and how each of those has changed.
+fn figures(tab: BrowserTab) -> Text {
+  (tab.texts(css(".score b")) + tab.texts(css(".overall b"))).join(" ")
+}
+
+fn changes(tab: BrowserTab) -> Text {
+  (tab.texts(css(".score .change")) + tab.texts(css(".overall .change"))).join(" ")
 }
 
 // The bench's figures, worked out in one go and without the page.
@@ -37,6 +46,36 @@ test "the bench shows each pitch's ringers, their average, and the change from t
   fall = (farrier.sum() + 3) / 6 - (lyre.sum() + 3) / 6
   expect fall > 0 and tab.texts(css(".overall .change")) == ["−{fall}"]
   expect lyre[3] == 0 and tab.texts(css(".trial:nth-child(4) .change")) == ["−{farrier[3]}"]
+}
+
+test "leaving the forge only holds its figures up, and they're still compared with the last shoe's" {
+  set_time_limit(120s)
+  tab = open_tab("/")
+  wait_for_bench(tab)
+  tab.click("Half moon")
+  wait_for_bench(tab)
+  expect figures(tab) == "87 81 74 68 64 73 75%" and changes(tab) == "+29 +12 +10 +45 +8 +15 +20"
+
+  for step in ["League", "Practice"] { tab.click(step) }
+  wait(10s)
+  tab.click("Forge")
+  wait_for_bench(tab)
+  expect figures(tab) == "63 69 66 29 54 60 57%" and changes(tab) == "−24 −12 −8 −39 −10 −13 −18"
+}
+
+test "a shoe is compared with the last that the forge tried, and not with one that the rack did" {
+  set_time_limit(120s)
+  tab = open_tab("/")
+  hang_pattern(tab, "Half moon", "Wide")
+  hang_pattern(tab, "Farrier", "Old")
+  tab.click("League")
+  wait_for_bench(tab)
+  tab.click("Rack")
+  wait_for_figures(tab)
+  put_on_anvil(tab, "Wide")
+  tab.click("Forge")
+  wait_for_bench(tab)
+  expect figures(tab) == "87 81 74 68 64 73 75%" and changes(tab) == "+24 +12 +8 +39 +10 +13 +18"
 }
 
 test "choosing a pitch takes its aim into practice" {
@@ -81,6 +120,7 @@ test "a shoe with deep hooks is rated on every pitch whose stake it can take" {
   tab.click("Put it on the anvil")
   expect tab.texts(css(".opening")) == ["2.8 in"]
   wait_for_bench(tab)
-  figures = tab.texts(css(".score b")).filter_map(text => text.to_int())
-  expect [0, 1, 4, 5].all(row => figures[row] >= 5) and figures[3] == 0
+  expect figures(tab) == "12 7 9 0 19 12 10%"
+  for step in ["Practice", "Ask the coach"] { tab.click(step) }
+  expect settings(tab) == ["38 ft 7 in", "1.25 turns", "1.0 in left"]
 }

@@ -1,7 +1,7 @@
 // These tests take up a saved match, so that they can begin at any inning. They work out each throw
 // for themselves, and compare it with what the page saves and draws.
-import test_tabs { BrowserTab, becomes_true, css, open_tab }
-import ../helpers { next_move, numbers_in, saved_record, throw_in_match }
+import test_tabs { BrowserTab, becomes_true, css, open_blank_tab, open_tab }
+import ../helpers { next_move, numbers_in, saved_record, settings, throw_in_match }
 import ../pit/controls { lie_text }
 import ../rules/coach
 import ../rules/patterns { Pattern }
@@ -212,4 +212,28 @@ test "a saved throw that got round the stake and came off is reported as flying 
 
   expect tab.texts(css(".report h3")) == ["Flew free", "Clanged off"]
   expect tab.texts(css(".report .gap"))[0] == "From the stake: 1.2 in"
+}
+
+// These are what an earlier version of the page saved.
+const old_season = `{"record":{"bar":{"left":[2,6,10,14,16,14,12,9,6,4,3,2,2,20,40],"right":[2,6,10,14,16,14,12,9,6,4,3,2,2,20,40]},"rival":"marge","rival_bar":{"left":[0,4,8,12,15,13,11,8,6,3,2,2,6,40,40],"right":[0,4,8,12,15,13,11,8,6,3,2,2,6,40,40]},"exchanges":[{"own":{"aim":{"distance":470,"turn":450,"line":0},"luck":1000},"reply":{"aim":{"distance":470,"turn":450,"line":0},"luck":1001}},{"own":{"aim":{"distance":470,"turn":450,"line":0},"luck":1003},"reply":{"aim":{"distance":470,"turn":450,"line":0},"luck":1005}}]},"beaten":["pip"]}`
+const old_rack = `{"name":"L","bar":{"left":[2,6,10,14,16,14,12,9,6,4,3,2,2,20,40],"right":[2,6,10,14,16,14,12,9,6,4,3,2,2,20,40]},"aims":{"by_pitch":[["clay",{"distance":480,"turn":450,"line":0}]]}}`
+
+test "an old saved match goes on with its card, its shoe's aims and its trophy" {
+  set_time_limit(120s)
+  tab = open_blank_tab()
+  tab.store(:local, "season", old_season)
+  tab.store(:local, "rack", old_rack)
+  tab.visit("/")
+  tab.click("Match")
+  expect row(tab, 0) == ["Backyard", "Ringer, 2.4 in", "Ringer, 1.8 in", "0 – 1"]
+  expect tab.texts(css(".call")) == ["A ringer each cancels. Marge scores 1 for the closest shoe."]
+  expect tab.texts(css(".report h3")) == ["Flew free", "Not quite"]
+
+  tab.click("On to Blue Clay")
+  expect settings(tab) == ["40 ft 0 in", "1.25 turns", "Straight"]
+  for step in ["Concede the match", "Concede"] { tab.click(step) }
+  tab.reload()
+  tab.click("Match")
+  expect tab.texts(css(".rival:has(.badge) h2")) == ["Cousin Pip"]
+  expect tab.texts(css(".badge")) == ["Beaten"]
 }

@@ -1,6 +1,8 @@
 import random
 import test_tabs { BrowserTab, becomes_true, css, open_tab, wait }
-import ../helpers { all_saved, open_coached, open_three, settings, wait_for_figures }
+import ../helpers {
+  all_saved, drawn, hang_three, open_coached, open_three, settings, wait_for_figures,
+}
 
 with test_tabs
 
@@ -92,4 +94,24 @@ test "whatever lies under a list of shoes, the second half of a double click doe
     click_window(tab, select.x + rng.float() * select.width, F64(y))
     expect (all_saved(tab), tab.screen()) == before
   }
+}
+
+test "straight after a pick, Throw works on a wide window, but on a narrow one it has to wait" {
+  set_time_limit(120s)
+  (width, height, is_covered) = each((1280, 800, false), (390, 750, true))
+  tab = hang_three()
+  tab.resize(width, height)
+  tab.click("Practice")
+  button = tab.bounding_box("Throw")
+  (x, y) = (button.x + button.width / 2.0, button.y + button.height / 2.0)
+
+  tab.type("Shoe", "Wide")
+  click_window(tab, x, y)
+  if is_covered {
+    expect tab.count(css(".flying")) == 0
+    wait(1s)
+    click_window(tab, x, y)
+  }
+
+  expect drawn(tab, ".flying .edge") == some(:moon)
 }

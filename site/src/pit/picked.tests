@@ -2,7 +2,8 @@ import random
 import test_tabs { BrowserTab, becomes_true, css, open_tab, wait }
 import ../helpers {
   all_saved, anvils_shoe, chalk, choose_and_pause, drawn, hang_pattern, hang_three, open_coached,
-  open_three, opening, practice_with_league, put_on_anvil, remove_shoe, settings, try_to_rename,
+  open_three, opening, practice_with_league, put_on_anvil, remove_shoe, settings, three,
+  try_to_rename,
 }
 import ../rules/patterns { Pattern }
 import ../rules/rack
@@ -224,12 +225,29 @@ test "neither room has the list until a shoe is hung, and the longest name then 
 }
 
 test "aiming a picked shoe that's gone, though this tab hasn't heard, leaves the anvil's aim alone" {
+  set_time_limit(120s)
   tab = practice_with_league(open_three())
-  tab.type("Shoe", "Hook")
-  shoes = rack.read(tab.stored(:local, "rack") else "") else panic("any text can be read")
-  tab.store(:local, "rack", rack.write(shoes[..2]), is_heard: false)
+  choose_and_pause(tab, "Shoe", "Hook")
+  (way, is_in_match) =
+    each(("coach", false), ("slider", false), ("drag", false), ("slider", true), ("drag", true))
+  if is_in_match {
+    for step in ["Match", "Play Marge"] { tab.click(step) }
+    wait(1s)
+  }
+
+  tab.store(:local, "rack", rack.write(three[..2]), is_heard: false)
   before = all_saved(tab)
-  tab.click("Ask the coach")
+  match way {
+    "coach" => tab.click("Ask the coach")
+    "slider" => tab.press_in("Distance", "end")
+    else => {
+      tab.point_at(css(".pit"), -17.0, -6.0)
+      tab.pointer_down()
+      tab.pointer_up()
+    }
+  }
+
+  if is_in_match { tab.click("Practice") }
   expect picked_name(tab) == anvils_shoe and chalk(tab) == some(:league)
   expect settings(tab) == usual_aim and all_saved(tab) == before
 }

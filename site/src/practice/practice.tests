@@ -30,6 +30,17 @@ test "the sliders move the chalk outline, and each pitch remembers its own aim" 
   expect settings(tab) == ["40 ft 3 in", "1.75 turns", "2.5 in left"]
 }
 
+test "Home and End take each slider to its limit, and the far limits outlast a reload" {
+  tab = open_practice()
+  for name in ["Distance", "Turn", "Line"] { tab.press_in(name, "home") }
+  expect settings(tab) == ["38 ft 6 in", "0.00 turns", "8.0 in left"]
+  for name in ["Distance", "Turn", "Line"] { tab.press_in(name, "end") }
+  expect settings(tab) == ["41 ft 0 in", "2.50 turns", "8.0 in right"]
+  tab.reload()
+  tab.click("Practice")
+  expect settings(tab) == ["41 ft 0 in", "2.50 turns", "8.0 in right"]
+}
+
 test "the outline can be dragged, and turned by its knob" {
   tab = open_practice()
   tab.point_at(css(".pit"), -11.0, 1.0)

@@ -1,7 +1,7 @@
 import random
 import ./geometry { Vector }
 import ./patterns { Pattern }
-import ./shapes { any_shoe }
+import ./shapes { any_shoe, deep_hooks, stamped }
 import ./throw { Aim, Throw }
 
 // Lays a farrier's shoe open to the far end, with the middle of its toe at (x, y).
@@ -173,6 +173,27 @@ test "a thousand throws of the lyre at the twins end in the known ways" {
   expect [Fate.on_the_line, Fate.flew_free, Fate.glanced].map(
     kind => fates.count(fate => fate == kind)
   ) == [18, 225, 428]
+}
+
+// How many throws had each fate, in the order of `Fate.all`.
+fn a_thousand_fates(shoe: Shoe, pitch: Pitch, aim: Aim) -> List<Int> {
+  fates = List.filled_by(
+    1000,
+    i => pitch_shoe(shoe, pitch, Throw { aim, luck: 1000 + i }.release(1.0)).fate,
+  )
+  Fate.all.map(kind => fates.count(fate => fate == kind))
+}
+
+test "so do the league shoe's, with each kind of ringer told apart" {
+  league = Pattern.league.shoe()
+  expect a_thousand_fates(league, :backyard, Aim {}) == [361, 110, 49, 32, 168, 280, 0]
+  expect a_thousand_fates(league, :gate, Aim {}) == [341, 54, 30, 21, 66, 488, 0]
+}
+
+// This is one of README.md's limits.
+test "a ringer by the shoe with deep hooks is never called hooked" {
+  aim = Aim { distance: 463, turn: 450, line: -2 }
+  expect a_thousand_fates(stamped(deep_hooks), :backyard, aim)[..3] == [138, 0, 31]
 }
 
 // Whether the shoe is round a stake that counts in any of these poses, or none if that's too close
