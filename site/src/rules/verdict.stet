@@ -12,6 +12,9 @@ import ./shoe { Shoe }
 // The links at each end of the bar that count as its hook.
 const hook_links = 3
 
+// A blow holds the shoe back if it's within 60 degrees of the way to the tips. This is that cosine.
+const catch_cosine = 0.5
+
 pub table Fate | label: Str    | title: Str         | is_ringer: Bool {
   clean        | "Straight on" | "Ringer!"          | true
   hooked       | "Hooked"      | "Hooked ringer!"   | true
@@ -43,14 +46,10 @@ pub fn pitch_shoe(shoe: Shoe, pitch: Pitch, release: Release) -> Shot {
   claim (result.fate == :glanced) == (not got_round and not result.flight.clanks.is_empty())
   claim (result.fate == :missed) == (not got_round and result.flight.clanks.is_empty())
 
-  body = Body(shoe.joints)
-  flight = flight.fly(body, pitch, release)
-  lie = lie_of(shoe, body, pitch, flight.rest())
-  fate = if lie == :ringer {
-    ringer_fate(shoe, body, flight)
-  } else {
-    other_fate(shoe, body, pitch, flight)
-  }
+  judge = Judge(shoe)
+  flight = flight.fly(judge.body, pitch, release)
+  lie = judge.lie_of(pitch, flight.rest())
+  fate = if lie == :ringer { judge.ringer_fate(flight) } else { judge.other_fate(pitch, flight) }
 
   // Where it rests is one of its poses.
   prove is_round_a_stake(shoe, flight.poses[flight.poses.size - 1], pitch)
@@ -63,8 +62,8 @@ pub fn pitch_shoe(shoe: Shoe, pitch: Pitch, release: Release) -> Shot {
 pub fn would_ring(shoe: Shoe, pitch: Pitch, release: Release) -> Bool {
   claim if pitch_shoe(shoe, pitch, release) returns shot { result == (shot.lie == :ringer) }
 
-  body = Body(shoe.joints)
-  lie_of(shoe, body, pitch, flight.fly(body, pitch, release).rest()) == :ringer
+  judge = Judge(shoe)
+  judge.lie_of(pitch, flight.fly(judge.body, pitch, release).rest()) == :ringer
 }
 
 // The brief's rule, for one stake at its own thickness. It's kept apart from `hold_at`, so that a
@@ -82,65 +81,67 @@ spec fn is_round_a_stake(shoe: Shoe, pose: Pose, pitch: Pitch) -> Bool {
   })
 }
 
+// The judge of one shoe. Rulings go by the shoe's exact joints, but poses are of its body, which is
+// slow to work out and so is kept beside it.
+type Judge { shoe: read Shoe, body: Body }
+  claim identical(@body, Body(@shoe.joints))
+
+fn Judge.new(shoe: Shoe) -> Judge { Judge { shoe, body: Body(shoe.joints) } }
+
 // A shoe that's round two stakes is still one ringer.
-fn lie_of(shoe: Shoe, body: Body, pitch: Pitch, rest: Pose) -> Lie {
-  claim if identical(body, Body(shoe.joints)) {
-    (result == :ringer)
-      == pitch.stakes().any(stake => { stake.counts and is_rung(shoe, rest, stake) })
-  }
+fn Judge.lie_of(self, pitch: Pitch, rest: Pose) -> Lie {
+  claim (result == :ringer)
+    == pitch.stakes().any(stake => { stake.counts and is_rung(@shoe, rest, stake) })
 
   stakes = pitch.stakes()
-  if stakes.any(stake => stake.counts and hold_at(shoe, body, rest, stake) == :ringer) {
-    return :ringer
-  }
+  if stakes.any(stake => stake.counts and @hold_at(rest, stake) == :ringer) { return :ringer }
 
-  gaps = stakes.filter(stake => stake.counts).map(stake => gap_to(body, rest, stake))
+  gaps = stakes.filter(stake => stake.counts).map(stake => @gap_to(rest, stake))
   :away(gaps.min() else panic("every pitch has a stake that counts"))
 }
 
-fn gap_to(body: Body, rest: Pose, stake: Stake) -> Tenths {
-  gap = body.nearest_to(rest.to_shoe(stake.place)).distance - half_width - stake.radius
+fn Judge.gap_to(self, rest: Pose, stake: Stake) -> Tenths {
+  gap = @body.nearest_to(rest.to_shoe(stake.place)).distance - half_width - stake.radius
   (gap * 10.0).round().to_int_clamped(low: 0)
 }
 
-fn hold_at(shoe: Shoe, body: Body, pose: Pose, stake: Stake) -> Hold {
-  hold_on(shoe, seen_from_shoe(body, pose, stake), geometry.mils(stake.radius))
+fn Judge.hold_at(self, pose: Pose, stake: Stake) -> Hold {
+  hold_on(@shoe, @seen_from_shoe(pose, stake), geometry.mils(stake.radius))
 }
 
-fn seen_from_shoe(body: Body, pose: Pose, stake: Stake) -> Point {
-  geometry.nearest_point(pose.to_shoe(stake.place) + body.balance)
+fn Judge.seen_from_shoe(self, pose: Pose, stake: Stake) -> Point {
+  geometry.nearest_point(pose.to_shoe(stake.place) + @body.balance)
 }
 
-// The blows that were struck from inside the shoe, by a stake that counts.
-fn inside_clanks(shoe: Shoe, body: Body, flight: Flight) -> List<Clank> {
-  flight.clanks.filter(clank => {
-    clank.stake.counts
-      and surrounds(shoe, seen_from_shoe(body, flight.poses[clank.step], clank.stake))
-  })
+fn Judge.is_round_counting_stake(self, pose: Pose, stake: Stake) -> Bool {
+  stake.counts and surrounds(@shoe, @seen_from_shoe(pose, stake))
 }
 
-fn ringer_fate(shoe: Shoe, body: Body, flight: Flight) -> Fate {
-  clanks = inside_clanks(shoe, body, flight)
-  first = clanks.first() else return :clean
+fn Judge.is_round_any_counting_stake(self, pose: Pose, pitch: Pitch) -> Bool {
+  claim result == is_round_a_stake(@shoe, pose, pitch)
+
+  pitch.stakes().any(stake => @is_round_counting_stake(pose, stake))
+}
+
+fn Judge.ringer_fate(self, flight: Flight) -> Fate {
+  from_inside =
+    flight.clanks.filter(clank => @is_round_counting_stake(flight.poses[clank.step], clank.stake))
+  first = from_inside.first() else return :clean
   if (flight.rest().angle - flight.poses[first.step].angle).abs() > pi * 0.75 { return :spun }
-  if clanks.any(clank => is_catch(body, clank)) { :hooked } else { :clean }
+  if from_inside.any(clank => @is_catch(clank)) { :hooked } else { :clean }
 }
 
-// A hook catches when the stake pulls it toward the opening, and so holds the shoe back.
-fn is_catch(body: Body, clank: Clank) -> Bool {
-  outward = (body.joints[0] + body.joints[link_count]).normalize_or_zero()
+// A hook catches when the stake pulls it toward the tips, and so holds the shoe back. That's always
+// the way from the balance point, on purpose. The coach's `open_side` allows for deep hooks too,
+// but using it here would change which ringers are called hooked. README.md has this as a limit.
+fn Judge.is_catch(self, clank: Clank) -> Bool {
+  toward_tips = (@body.joints[0] + @body.joints[link_count]).normalize_or_zero()
   is_on_hook = clank.link < hook_links or clank.link >= link_count - hook_links
-  is_on_hook and clank.push.dot(outward) > 0.5
+  is_on_hook and clank.push.dot(toward_tips) > catch_cosine
 }
 
-fn other_fate(shoe: Shoe, body: Body, pitch: Pitch, flight: Flight) -> Fate {
-  if has_a_stake(shoe, body, flight.rest(), pitch) { return :on_the_line }
-  if flight.poses.any(pose => has_a_stake(shoe, body, pose, pitch)) { return :flew_free }
+fn Judge.other_fate(self, pitch: Pitch, flight: Flight) -> Fate {
+  if @is_round_any_counting_stake(flight.rest(), pitch) { return :on_the_line }
+  if flight.poses.any(pose => @is_round_any_counting_stake(pose, pitch)) { return :flew_free }
   if flight.clanks.is_empty() { :missed } else { :glanced }
-}
-
-fn has_a_stake(shoe: Shoe, body: Body, pose: Pose, pitch: Pitch) -> Bool {
-  claim if identical(body, Body(shoe.joints)) { result == is_round_a_stake(shoe, pose, pitch) }
-
-  pitch.stakes().any(stake => stake.counts and surrounds(shoe, seen_from_shoe(body, pose, stake)))
 }

@@ -7,8 +7,8 @@ import ./throw { Aim, Throw }
 // Lays a farrier's shoe open to the far end, with the middle of its toe at (x, y).
 fn lie_with_toe_at(pitch: Pitch, x: F64, y: F64) -> Lie {
   shoe = Pattern.farrier.shoe()
-  body = Body(shoe.joints)
-  lie_of(shoe, body, pitch, Pose { place: Vector { x: x - body.balance.y, y }, angle: pi / 2.0 })
+  judge = Judge(shoe)
+  judge.lie_of(pitch, Pose { place: Vector { x: x - judge.body.balance.y, y }, angle: pi / 2.0 })
 }
 
 test "a shoe that isn't a ringer is measured from its edge to the stake's" {
@@ -97,9 +97,7 @@ test "a shoe of any shape, wherever it lies, is judged as it would be by eye" (
   for reach in [1.0, 2.0, 3.0, 4.0, 6.0, 12.0] {
     place = Vector { x: rng.float() * 2.0 - 1.0, y: rng.float() * 2.0 - 1.0 } * reach
     rest = Pose { place, angle: rng.float() * 20.0 }
-    if lie_by_eye(shoe, pitch, rest) is some(lie) {
-      expect lie_of(shoe, Body(shoe.joints), pitch, rest) == lie
-    }
+    if lie_by_eye(shoe, pitch, rest) is some(lie) { expect Judge(shoe).lie_of(pitch, rest) == lie }
   }
 }
 
