@@ -38,6 +38,13 @@ pub fn Search.new(shoe: Shoe, pitch: Pitch) -> Search {
 // The middle of the turns that a hand can give, 20 degrees apart.
 const all_the_way_round = List.filled_by(18, i => 270 + 20 * i)
 
+// The degrees by which a shoe lands short of open. It turns about 25 more as it skids from the
+// usual distance to the stake, so that's tried first, and then either side of it.
+const leads = [25, 0, 50, -25]
+
+// The cosine of 60 degrees, from which the way to the tips no longer counts as the way out.
+const way_out_cosine = 0.5
+
 // The tips of an S don't show where it opens, so every side of it is tried.
 fn turns_to_try(shoe: Shoe) -> List<Int> {
   // If the bar crosses the line between its tips, any 20 degrees hold a turn that's tried.
@@ -47,7 +54,7 @@ fn turns_to_try(shoe: Shoe) -> List<Int> {
 
   if shoe.crosses_tip_line() { return all_the_way_round }
   open = open_turn(shoe)
-  [25, 0, 50, -25].map(lead => open - lead)
+  leads.map(lead => open - lead)
 }
 
 // The turn that lands this shoe open to the stake, whichever way it was bent on the anvil.
@@ -59,6 +66,7 @@ fn open_turn(shoe: Shoe) -> Int {
 
 // A shoe opens from its balance point toward its tips, unless that's 60 degrees or more from
 // straight out between them. Deep hooks bring the tips level with the balance point, or behind it.
+// The judge's `is_catch` leaves out that exception on purpose, so the two don't share this.
 fn open_side(body: Body) -> Vector {
   (left, right) = (body.joints[0], body.joints[link_count])
 
@@ -68,7 +76,8 @@ fn open_side(body: Body) -> Vector {
 
   straight_out = (right - left).perpendicular().normalize_or_zero() * area.sign()
   toward_tips = left + right
-  if toward_tips.normalize_or_zero().dot(straight_out) > 0.5 { toward_tips } else { straight_out }
+  is_way_out = toward_tips.normalize_or_zero().dot(straight_out) > way_out_cosine
+  if is_way_out { toward_tips } else { straight_out }
 }
 
 // Gives one aim its throws. Returns the winner once there is one.
