@@ -1,11 +1,11 @@
 // Tries the shoe on every pitch, each time that it changes.
 import ../pit/aims
 import ../pit/scenery { Sign }
-import ../pit/tally { FateBar, FateKey, ringers_among }
+import ../pit/tally { FateBar, FateKey }
 import ../practice/practice
 import ../rooms
 import ../rules/pitch { Pitch }
-import ./trials { Results, Trial, throws, try_on }
+import ./trials { Results, Trial, throws, try_the_rest }
 import ./workshop
 
 var latest: Results? = none
@@ -34,12 +34,8 @@ pub view Bench() {
       @previous = last
     }
 
-    var so_far = copy @results
-    @latest = so_far
-    for pitch in Pitch.all[so_far.trials.size..] {
-      so_far.trials.push(await try_on(copy workshop.shoe, pitch))
-      @latest = so_far
-    }
+    @latest = copy @results
+    await try_the_rest(copy workshop.shoe, copy @results, so_far => { @latest = so_far })
   }
 
   <section class="panel">
@@ -79,8 +75,8 @@ view Row(pitch: Pitch, trial: Trial?, before: Trial?) {
     <span class="name">{pitch.title}</span>
     <span class="score">
       if trial is some(done) {
-        <Change by={before.map(last => ringers_among(done.fates) - ringers_among(last.fates))}/>
-        <b>{ringers_among(done.fates)}</b>
+        <Change by={before.map(last => done.ringers() - last.ringers())}/>
+        <b>{done.ringers()}</b>
       }
     </span>
     <span class="bar"><FateBar fates={trial?.fates else []}/></span>

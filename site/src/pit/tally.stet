@@ -1,8 +1,6 @@
 // Shows how a number of throws ended.
 import ../rules/verdict { Fate }
 
-pub fn ringers_among(fates: [Fate]) -> Int { fates.count(fate => fate.is_ringer) }
-
 pub view FateBar(fates: List<Fate>) {
   <span class="fates" aria-hidden="true">
     for fate in Fate.all {

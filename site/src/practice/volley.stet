@@ -6,7 +6,7 @@ import ../rules/coach
 import ../rules/pitch { Pitch }
 import ../rules/shoe { Shoe }
 import ../rules/throw { Aim }
-import ../rules/verdict { Fate }
+import ../rules/verdict { Fate, ringers_among }
 
 pub const size = 100
 
@@ -26,7 +26,7 @@ pub view Scatter(volley: Volley, shoe: Shoe) {
 }
 
 pub view Summary(volley: Volley) {
-  <h3>"{tally.ringers_among(volley.fates).with_noun("ringer", "ringers")} in {size}"</h3>
+  <h3>"{ringers_among(volley.fates).with_noun("ringer", "ringers")} in {size}"</h3>
   <FateBar fates={volley.fates}/>
   <FateKey fates={copy volley.fates}/>
 }

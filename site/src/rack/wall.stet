@@ -16,7 +16,7 @@ import ../rules/stamp
 import ./arena { Arena }
 import ./bout
 import ./collection
-import ./figures
+import ./figures { Measure }
 import ./naming
 
 data Line { name: Text, stamp: Text }
@@ -77,18 +77,22 @@ view Shoes() {
       match field {
         "name" => <Tag hung={hung}/>
         "opening" => "{iron.opening_text(hung.bar.joints())}"
-        else => <Figure bar={hung.bar} pitch={Pitch.from_name(field)}/>
+        "overall" => <Figure bar={hung.bar} measure={:overall}/>
+        else => {
+          pitch = Pitch.from_name(field) else panic("every other column is a pitch's")
+          <Figure bar={hung.bar} measure={:ringers_on(pitch)}/>
+        }
       }
     }
   </data_table.Table>
 }
 
-view Figure(bar: Bar, pitch: Pitch?) {
-  if figures.figure_of(bar, pitch) is some(figure) {
-    is_best = figures.best.get(pitch) == some(some(figure))
-    <span class="figure" class.best={is_best} class.overall={pitch is none}>
+view Figure(bar: Bar, measure: Measure) {
+  if figures.figure_of(bar, measure) is some(figure) {
+    is_best = figures.best.get(measure) == some(figure)
+    <span class="figure" class.best={is_best} class.overall={measure == :overall}>
       if is_best { <Icon name={icons.star} role="img" aria-label="Best"/> }
-      "{figure}{if pitch is none { "%" } else { "" }}"
+      "{figure}{if measure == :overall { "%" } else { "" }}"
     </span>
   } else {
     <span class="waiting" role="img" aria-label="Being worked out">"…"</span>

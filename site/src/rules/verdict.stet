@@ -25,6 +25,8 @@ pub table Fate | label: Str    | title: Str         | is_ringer: Bool {
   missed       | "Missed"      | "A miss"           | false
 }
 
+pub fn ringers_among(fates: [Fate]) -> Int { fates.count(fate => fate.is_ringer) }
+
 // A throw that has been played out and judged.
 pub data Shot { flight: Flight, lie: Lie, fate: Fate }
 
