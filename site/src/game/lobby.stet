@@ -2,7 +2,7 @@
 import icons { Icon }
 import ../forge/sharing
 import ../parts/iron { Thumbnail }
-import ../pit/picked { ShoeList }
+import ../pit/picked { PickField }
 import ../pit/scenery { Sign }
 import ../rooms
 import ../rules/bar { Bar }
@@ -16,7 +16,7 @@ pub view Lobby() {
       <Thumbnail joints={picked.shoe.joints}/>
       <div class="terms">
         <h2>"One shoe, six pitches"</h2>
-        <ShoeList/>
+        <PickField/>
         <p class="hint">
           "This shoe has to serve for the whole match. You each throw twice on every pitch, and you start with the aim that you have for it there. "
           <button class="link" on.click={rooms.enter(:forge)}>"Back to the forge"</button>

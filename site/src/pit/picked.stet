@@ -1,17 +1,17 @@
-// The shoe that the player takes to the pitch. The pick belongs to this tab, and isn't saved.
+// The pick is the shoe that the player takes to the pitch. It belongs to this tab, and isn't saved.
 import ../rack/collection
-import ../rack/picks { Pick, ShoeSelect, shoe_of, still_hung }
+import ../rack/shoe_choice { ShoeChoice, ShoeSelect, shoe_of, still_hung }
 
-var chosen: Pick = none
+var chosen: ShoeChoice = none
 
 live current = still_hung(@chosen)
 pub live shoe = shoe_of(@current)
 
-fn choose(pick: Pick) {
+fn choose(choice: ShoeChoice) {
   // Picking saves nothing, so it can't change a shape, an aim, Mirror or a step of Undo.
   claim never uses Storage
 
-  @chosen = pick
+  @chosen = choice
 }
 
 pub fn back_to_anvil() { choose(none) }
@@ -23,8 +23,10 @@ task forget_removed {
   back_to_anvil()
 }
 
-pub view ShoeList() {
+pub view PickField() {
   if not collection.hanging.shoes.is_empty() {
-    <label class="shoe-list">"Shoe" <ShoeSelect pick={@current} on.pick={choose(value)}/></label>
+    <label class="pick-field">
+      "Shoe" <ShoeSelect choice={@current} on.choose={choose(value)}/>
+    </label>
   }
 }

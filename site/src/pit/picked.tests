@@ -12,10 +12,10 @@ with test_tabs
 
 const usual_aim: List<Text> = ["39 ft 2 in", "1.25 turns", "Straight"]
 
-fn choices(tab: BrowserTab) -> List<Text> { tab.texts(css(".shoe-list option")) }
+fn choices(tab: BrowserTab) -> List<Text> { tab.texts(css(".pick-field option")) }
 
 fn picked_name(tab: BrowserTab) -> Text {
-  tab.texts(css(".shoe-list option[value='{tab.value("Shoe")}']")).join("")
+  tab.texts(css(".pick-field option[value='{tab.value("Shoe")}']")).join("")
 }
 
 fn throw_and_wait(tab: BrowserTab) {

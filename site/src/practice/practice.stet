@@ -2,7 +2,7 @@
 import ../parts/iron
 import ../pit/aims { aim_on, set_aim }
 import ../pit/controls { AimSliders, Report }
-import ../pit/picked { ShoeList }
+import ../pit/picked { PickField }
 import ../pit/pit { Pit }
 import ../pit/shoes { Thrown }
 import ../pit/scenery { Sign }
@@ -19,7 +19,7 @@ var pitch = Pitch.backyard
 pub view Practice() {
   <div class="stage">
     // The list is outside the session, so that it keeps the focus after a pick.
-    <ShoeList/>
+    <PickField/>
     // The count of ringers starts over for another pitch or another shoe.
     <Session
       key="{@pitch.name} {iron.center_line(picked.shoe.joints)}"

@@ -2,7 +2,7 @@
 .setup, .outcome { display: grid; grid-template-columns: minmax(0, 1fr); gap: 0.6rem; align-content: start; }
 .outcome { align-content: center; width: min(100%, 34rem); margin-inline: auto; text-align: center; }
 
-.picker { display: grid; grid-template-columns: auto minmax(0, 1fr); gap: 0.75rem; align-items: center; }
+.contender { display: grid; grid-template-columns: auto minmax(0, 1fr); gap: 0.75rem; align-items: center; }
 progress { width: 100%; }
 .verdict { font: 1.35rem/1.3 var(--font-heading); text-wrap: balance; overflow-wrap: anywhere; }
 .progress { font-variant-numeric: tabular-nums; }

@@ -1,11 +1,11 @@
-// Where two shoes are picked for a showdown, and its result is shown.
+// Where two shoes are chosen for a showdown, and its result is shown.
 import fields
 import extra/data_table
 import ../parts/iron { Thumbnail }
 import ../rules/pitch { Pitch }
 import ../rules/showdown { Showdown, convincing_wins, match_count }
 import ./bout
-import ./picks { ShoeSelect, name_of, shoe_of }
+import ./shoe_choice { ShoeSelect, name_of, shoe_of }
 
 pub view Arena() {
   <section class="panel arena" aria-label="A showdown">
@@ -14,8 +14,8 @@ pub view Arena() {
       <p class="hint">
         "Two shoes play {match_count} whole matches, at the coach's aims and with the same luck. It takes {convincing_wins} wins to be called the better."
       </p>
-      <Picker place={0} label="First shoe"/>
-      <Picker place={1} label="Second shoe"/>
+      <Contender place={0} label="First shoe"/>
+      <Contender place={1} label="Second shoe"/>
       // One button starts and stops it, so it keeps the focus. A double click would do both.
       <button class="primary big" on.click={if event.click_count <= 1 { start_or_stop() }}>
         if bout.is_running { "Stop" } else { "Start the showdown" }
@@ -41,23 +41,23 @@ fn standing() -> Text {
     :cleared => "A shoe was changed or removed, so there's no result"
     :held(held) if not held.is_over() => "Under way"
     :held(held) => match held.call() {
-      :first => "{name_of(bout.picks[0])} is the better"
-      :second => "{name_of(bout.picks[1])} is the better"
+      :first => "{name_of(bout.contenders[0])} is the better"
+      :second => "{name_of(bout.contenders[1])} is the better"
       :too_close => "Too close to call"
     }
   }
 }
 
-view Picker(place: Int, label: Str) {
-  live pick = bout.picks[place]
+view Contender(place: Int, label: Str) {
+  live choice = bout.contenders[place]
 
-  <div class="picker">
-    <Thumbnail joints={shoe_of(@pick).joints}/>
+  <div class="contender">
+    <Thumbnail joints={shoe_of(@choice).joints}/>
     <ShoeSelect
-      id="pick-{place}"
+      id="contender-{place}"
       aria-label={label}
-      pick={@pick}
-      on.pick={bout.choose(place, value)}
+      choice={@choice}
+      on.choose={bout.choose(place, value)}
     />
   </div>
 }
@@ -88,8 +88,8 @@ view Figures(held: Showdown) {
 
   live columns = [
     data_table.column("title", "In {match_count} matches", sortable: false),
-    data_table.column("first", name_of(bout.picks[0]), sortable: false),
-    data_table.column("second", name_of(bout.picks[1]), sortable: false),
+    data_table.column("first", name_of(bout.contenders[0]), sortable: false),
+    data_table.column("second", name_of(bout.contenders[1]), sortable: false),
   ]
   live table = data_table.table(@lines, line => line.title, @columns)
 

@@ -24,12 +24,12 @@ Line is fields.Fields
 
 pub view Wall() {
   <div class="stage">
-    <Hooks/>
+    <RackPanel/>
     <Arena/>
   </div>
 }
 
-view Hooks() {
+view RackPanel() {
   <section id="rack" class="panel" tabindex="-1" aria-label="The rack">
     <h2>"The rack " <small>"{collection.hanging.shoes.size} of {most_shoes}"</small></h2>
     if collection.hanging.shoes.is_empty() {
@@ -40,7 +40,9 @@ view Hooks() {
     } else {
       <p class="hint">
         "Ringers in {trials.throws} throws on each pitch, at the coach's aim. A star marks the best. "
-        <button class="link" on.click={Window.focus("pick-0")}>"Settle it with a showdown"</button>
+        <button class="link" on.click={Window.focus("contender-0")}>
+          "Settle it with a showdown"
+        </button>
       </p>
       <Shoes/>
     }
