@@ -6,7 +6,6 @@ import ../rules/bar { Bar }
 import ../rules/pitch { Pitch }
 import ../rules/rack { Aims }
 import ../rules/throw { Aim }
-import ./picked
 
 live shared = storage.slot("aims", Aims {})
 
@@ -15,13 +14,8 @@ pub fn aim_on(pitch: Pitch, bar: Bar) -> Aim {
 }
 
 pub fn set_aim(pitch: Pitch, bar: Bar, aim: Aim) {
-  was_picked = picked.shoe.bar == bar
-
   // Another tab may have just hung this shape, or removed it.
   collection.read_again()
-
-  // If the anvil's shoe has taken its place, that mustn't get an aim that was meant for another.
-  if was_picked and picked.shoe.bar != bar { return }
   if aim == aim_on(pitch, bar) { return }
   if collection.hanging.find(bar) is none {
     @shared.change(it => it.by_pitch[pitch] = aim)

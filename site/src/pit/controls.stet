@@ -4,7 +4,8 @@ import ../rules/pitch { Pitch }
 import ../rules/scoring { Lie }
 import ../rules/throw { Aim, longest, most_turn, shortest, turn_step, widest_line }
 import ../rules/verdict { Fate }
-import ./aims { aim_on, set_aim }
+import ./aims { aim_on }
+import ./picked { aim_unless_replaced }
 import ./scenery { Ground, StakeTop }
 import ./shoes { Resting, Thrown, TipLine }
 
@@ -44,7 +45,7 @@ pub view AimSliders(pitch: Pitch, bar: Bar) {
     amount={@aim.distance}
     low={shortest}
     high={longest}
-    on.slide={set_aim(pitch, bar, Aim { ..@aim, distance: value })}
+    on.slide={aim_unless_replaced(pitch, bar, Aim { ..@aim, distance: value })}
   />
   <Slider
     name="Turn"
@@ -53,7 +54,7 @@ pub view AimSliders(pitch: Pitch, bar: Bar) {
     low={0}
     high={most_turn}
     step={turn_step}
-    on.slide={set_aim(pitch, bar, Aim { ..@aim, turn: value })}
+    on.slide={aim_unless_replaced(pitch, bar, Aim { ..@aim, turn: value })}
   />
   <Slider
     name="Line"
@@ -61,7 +62,7 @@ pub view AimSliders(pitch: Pitch, bar: Bar) {
     amount={@aim.line}
     low={-widest_line}
     high={widest_line}
-    on.slide={set_aim(pitch, bar, Aim { ..@aim, line: value })}
+    on.slide={aim_unless_replaced(pitch, bar, Aim { ..@aim, line: value })}
   />
 }
 

@@ -1,6 +1,10 @@
 // The pick is the shoe that the player takes to the pitch. It belongs to this tab, and isn't saved.
 import ../rack/collection
 import ../rack/shoe_choice { ShoeChoice, ShoeSelect, shoe_of, still_hung }
+import ../rules/bar { Bar }
+import ../rules/pitch { Pitch }
+import ../rules/throw { Aim }
+import ./aims
 
 var chosen: ShoeChoice = none
 
@@ -21,6 +25,15 @@ task forget_removed {
   run while @chosen != @current
 
   back_to_anvil()
+}
+
+// The controls at the pitch aim by this. If another tab has just removed the picked shoe, the
+// anvil's takes its place, and mustn't get an aim that was meant for the other.
+pub fn aim_unless_replaced(pitch: Pitch, bar: Bar, aim: Aim) {
+  was_picked = @shoe.bar == bar
+  collection.read_again()
+  if was_picked and @shoe.bar != bar { return }
+  aims.set_aim(pitch, bar, aim)
 }
 
 pub view PickField() {

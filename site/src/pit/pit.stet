@@ -2,7 +2,8 @@
 import ../rules/geometry { Vector }
 import ../rules/pitch { Pitch }
 import ../rules/shoe { Shoe }
-import ./aims { aim_on, set_aim }
+import ./aims { aim_on }
+import ./picked { aim_unless_replaced }
 import ./scenery { Ground, StakeShadow, StakeTop }
 import ./shoes { Flying, Outline, Placed, Resting, Thrown }
 
@@ -58,8 +59,8 @@ pub view Pit(
     if event.id != @pointer { return }
     aim = aim_on(pitch, shoe.bar)
     match @drag else return {
-      :moving(offset) => set_aim(pitch, shoe.bar, aim.moved_to(place_of(event) + offset))
-      :turning => set_aim(pitch, shoe.bar, aim.turned_toward(place_of(event)))
+      :moving(offset) => aim_unless_replaced(pitch, shoe.bar, aim.moved_to(place_of(event) + offset))
+      :turning => aim_unless_replaced(pitch, shoe.bar, aim.turned_toward(place_of(event)))
     }
   }
 

@@ -1,8 +1,8 @@
 // The yard where the shoe can be thrown at any pitch, with nothing at stake.
 import ../parts/iron
-import ../pit/aims { aim_on, set_aim }
+import ../pit/aims { aim_on }
 import ../pit/controls { AimSliders, Report }
-import ../pit/picked { PickField }
+import ../pit/picked { PickField, aim_unless_replaced }
 import ../pit/pit { Pit }
 import ../pit/shoes { Thrown }
 import ../pit/scenery { Sign }
@@ -91,7 +91,7 @@ view Session(pitch: Pitch, shoe: Shoe) {
         <button class="primary big" on.click={throw_one()}>"Throw"</button>
         <div class="pair">
           <button on.click={throw_volley()}>"Throw {volley.size}"</button>
-          <button on.click={set_aim(pitch, shoe.bar, coach.best_aim(shoe, pitch))}>
+          <button on.click={aim_unless_replaced(pitch, shoe.bar, coach.best_aim(shoe, pitch))}>
             "Ask the coach"
           </button>
         </div>
