@@ -34,6 +34,9 @@ fn hear_key(event: KeyEvent) {
   }
 }
 
+// What fills the page. The Match room shows its rivals until there's a match, and then the pit.
+data Scene { room: Room, has_match: Bool }
+
 view Page() {
   var is_reading_rules = false
 
@@ -54,8 +57,8 @@ view Page() {
         <SoundButton/>
       </div>
     </header>
-    <main>
-      <shield.Scene scene="{rooms.current.name} {season.game is none}">
+    <shield.Screen scene={Scene { room: rooms.current, has_match: season.game is not none }}>
+      <main>
         <tabs.Panel id="rooms">
           match rooms.current {
             :forge => <Forge/>
@@ -64,13 +67,13 @@ view Page() {
             :game => <Match/>
           }
         </tabs.Panel>
-      </shield.Scene>
-    </main>
-    <shield.Dialogs>
-      if @is_reading_rules { <Rulebook on.close={@is_reading_rules = false}/> }
-      <RenameDialog/>
-      <dialog.ConfirmDialog/>
-    </shield.Dialogs>
+      </main>
+      view dialogs() {
+        if @is_reading_rules { <Rulebook on.close={@is_reading_rules = false}/> }
+        <RenameDialog/>
+        <dialog.ConfirmDialog/>
+      }
+    </shield.Screen>
     <toasts.ToastList/>
   </div>
 }

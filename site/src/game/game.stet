@@ -3,6 +3,7 @@ import widgets/dialog
 import widgets/toasts
 import ../forge/sharing
 import ../parts/iron { Thumbnail }
+import ../parts/shield { is_first_click }
 import ../pit/controls { AimSliders, Report }
 import ../pit/picked
 import ../pit/pit { Pit }
@@ -144,7 +145,7 @@ view NextMove(game: Game) {
     id="next-move"
     class="primary big"
     aria-disabled={season.flying is not none}
-    on.click={if event.click_count <= 1 { move_on() }}
+    on.click={if is_first_click(event) { move_on() }}
   >
     {@label}
   </button>

@@ -59,7 +59,8 @@ pub view Pit(
     if event.id != @pointer { return }
     aim = aim_on(pitch, shoe.bar)
     match @drag else return {
-      :moving(offset) => aim_unless_replaced(pitch, shoe.bar, aim.moved_to(place_of(event) + offset))
+      :moving(offset) =>
+        aim_unless_replaced(pitch, shoe.bar, aim.moved_to(place_of(event) + offset))
       :turning => aim_unless_replaced(pitch, shoe.bar, aim.turned_toward(place_of(event)))
     }
   }

@@ -2,6 +2,7 @@
 import fields
 import extra/data_table
 import ../parts/iron { Thumbnail }
+import ../parts/shield { is_first_click }
 import ../rules/pitch { Pitch }
 import ../rules/showdown { Showdown, convincing_wins, match_count }
 import ./bout
@@ -17,7 +18,7 @@ pub view Arena() {
       <Contender place={0} label="First shoe"/>
       <Contender place={1} label="Second shoe"/>
       // One button starts and stops it, so it keeps the focus. A double click would do both.
-      <button class="primary big" on.click={if event.click_count <= 1 { start_or_stop() }}>
+      <button class="primary big" on.click={if is_first_click(event) { start_or_stop() }}>
         if bout.is_running { "Stop" } else { "Start the showdown" }
       </button>
     </div>
