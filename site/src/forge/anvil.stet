@@ -16,6 +16,9 @@ data Frame { corner: Vector, size: Vector }
 
 const usual_frame = Frame { corner: Vector { x: -7.5, y: -8.8 }, size: Vector { x: 15.0, y: 10.0 } }
 
+// Every frame is this much wider than it's tall.
+pub const proportions = usual_frame.size.x / usual_frame.size.y
+
 // The view only backs away for a shoe that wouldn't fit, and holds still during a pull.
 fn frame_for(joints: [Point]) -> Frame {
   (low, high) = iron.bounds(joints)

@@ -1,4 +1,4 @@
-.framed { position: relative; width: min(100%, var(--tallest-picture) * 3 / 2); margin-inline: auto; }
+.picture { position: relative; }
 
 /* Only the controls take the pointer, so that a grip between them can still be reached. */
 .tools { position: absolute; inset: 0.75rem 0.75rem auto; display: flex; align-items: center; gap: 0.4rem; pointer-events: none; }
@@ -13,10 +13,4 @@
 @media (max-width: 36rem) {
   .patterns { grid-template-columns: repeat(3, minmax(0, 1fr)); }
   .advice { min-height: 2lh; }
-}
-
-/* Fingers need a large anvil, so on a sideways phone it has only a margin beside it, to scroll by. */
-@media (max-width: 58rem) and (orientation: landscape) {
-  .room { grid-template-columns: minmax(0, 1fr); }
-  .framed { max-width: calc(100% - 6rem); }
 }

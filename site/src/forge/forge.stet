@@ -18,9 +18,9 @@ table explain(flaw: Flaw) -> Str {
 }
 
 pub view Forge() {
-  <div class="room">
+  <div class="room at-forge">
     <section class="stage" aria-label="The anvil">
-      <div class="framed">
+      <div class="picture" style.--proportions={anvil.proportions}>
         <Anvil/>
         <Tools/>
       </div>

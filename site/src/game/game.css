@@ -1,10 +1,5 @@
-.room { grid-template-rows: auto 1fr; }
-.side { grid-row: span 2; }
 .stage { position: relative; }
 .stage, #next-move { scroll-margin: 0.5rem; }
-
-h2 { display: flex; align-items: baseline; justify-content: space-between; }
-h2 small { color: var(--muted-foreground); font: 0.875rem var(--font-sans); }
 
 /* The call takes as much room as the sliders, so that the button stays under the pointer. */
 .turn { display: grid; gap: 0.4rem; align-content: center; min-height: 9.25rem; }
@@ -31,16 +26,4 @@ button[aria-disabled="true"] { opacity: 0.55; cursor: default; }
 }
 
 .banner.won { border-color: var(--good); }
-.banner h2 { display: block; font-size: 1.8em; }
-
-/* On a small screen, little may come between the pit and the button. */
-@media (max-width: 58rem), (max-height: 30rem) {
-  .alert { order: 1; }
-}
-
-@media (max-height: 30rem) {
-  .scoreboard { gap: 0.5rem; padding-block: 0.2rem; --thumbnail: 2.2rem; }
-  .pitcher { grid-template-columns: auto minmax(0, 1fr) auto; column-gap: 0.4rem; }
-  .pitcher > :global(svg) { grid-row: auto; }
-  .pitcher b { font-size: 1.5rem; }
-}
+.banner h2 { font-size: 1.8em; }

@@ -29,7 +29,7 @@ view Court(game: Game) {
     Window.scroll_into_view("match-pit")
   }
 
-  <div class="room">
+  <div class="room has-footer">
     <section id="match-pit" class="stage" aria-label="The pit">
       <Pit
         key={season.inning}
@@ -43,7 +43,7 @@ view Court(game: Game) {
     </section>
     <div class="side">
       if sharing.friends_shoe is some(sent) and sent.bar != game.contest.entry.rival_shoe.bar {
-        <p class="alert">
+        <p class="alert link-waits">
           "The shoe in your link isn't in this match. Finish or concede this one to play against it."
         </p>
       }

@@ -1,5 +1,4 @@
-/* Only its width is set, so that the drawing fills it and a pointer's place is exact. */
-.pit { display: block; width: min(100%, var(--tallest-picture) * 60 / 37); margin-inline: auto; border-radius: 14px; user-select: none; }
+.pit { display: block; border-radius: 14px; user-select: none; }
 .aiming { cursor: crosshair; touch-action: none; }
 
 .camera { transition: scale 600ms ease-in-out, translate 600ms ease-in-out; }

@@ -70,8 +70,9 @@ pub view Pit(
   }
 
   <svg
-    class="pit"
+    class="pit picture"
     class.aiming={aimed is not none}
+    style.--proportions={size.x / size.y}
     viewBox="{corner.x} {corner.y} {size.x} {size.y}"
     role="img"
     aria-label="{pitch.title}, seen from above"

@@ -66,7 +66,7 @@ view Session(pitch: Pitch, shoe: Shoe) {
     @latest = thrown
   }
 
-  <div class="room">
+  <div class="room has-footer">
     <section class="stage" aria-label="The pit">
       <Pit
         pitch={pitch}

@@ -8,7 +8,7 @@ progress { width: 100%; }
 .progress { font-variant-numeric: tabular-nums; }
 
 .result { --background: var(--panel); --row-background: var(--panel); text-align: start; }
-.result :global(table) { min-width: 0 !important; table-layout: fixed; }
+.result :global(table) { table-layout: fixed; }
 .result :global(:is(td, th)) { height: auto; min-width: 0; padding: 0.35rem 0.25rem; white-space: normal; overflow-wrap: anywhere; }
 .result :global(th:first-child) { width: 46%; }
 .result :global(tbody tr:first-child) { font-size: 1.25rem; font-weight: 600; }

@@ -94,7 +94,7 @@ view Figures(held: Showdown) {
   ]
   live table = data_table.table(@lines, line => line.title, @columns)
 
-  <data_table.Table table={@table} label="The result" cards={false} class="result">
+  <data_table.Table table={@table} label="The result" cards={false} class="result fitted">
     view cell(line, field) {
       is_ahead = (field == "first" and line.first > line.second)
         or (field == "second" and line.second > line.first)

@@ -1,9 +1,6 @@
 #rack { outline: none; }
-h2 { display: flex; align-items: baseline; justify-content: space-between; }
-h2 small { color: var(--muted-foreground); font: 0.875rem var(--font-sans); }
 
 .shoes { --background: var(--panel); --row-background: var(--panel); --thumbnail: 3.6rem; }
-.shoes :global(table) { min-width: 0 !important; }
 .shoes :global(:is(td, th)) { height: auto; min-width: 0; padding: 0.5rem 0.4rem; }
 .shoes :global(th) { white-space: normal; }
 .shoes :global(td:first-child) { width: 40%; }

@@ -73,7 +73,7 @@ view Shoes() {
     collection.hanging.shoes.map(hung => Line { name: hung.name, stamp: stamp.write(hung.bar) })
   live table = data_table.table(@lines, line => line.stamp, columns)
 
-  <data_table.Table table={@table} label="Hung shoes" class="shoes">
+  <data_table.Table table={@table} label="Hung shoes" class="shoes fitted">
     view cell(line, field) {
       hung = collection.hanging.shoes.first_where(other => other.name == line.name) else return
       match field {
