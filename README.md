@@ -16,11 +16,30 @@ The page has four rooms.
 - In a **Match**, you take one shoe over sand, clay, hardpan, a fence post and two pitches with two
   stakes, against one of three rivals or a friend's shoe.
 
-To run it, with Node 22.15 or later:
+## Make a shoe and throw it
 
-    stet run --watch    # serves it at http://127.0.0.1:8080
-    stet test           # runs the tests, some of them in Chromium
-    stet prove          # proves the claims
+You need Stet, and Node 22.15 or later. Start the page from this folder:
+
+    stet run --watch
+
+1. Open http://127.0.0.1:8080. On a first visit, the anvil has the Farrier's shoe, which opens 3.5 in.
+   Wait a couple of seconds, until "How it pitches" shows 55%.
+2. Click "Half moon", which opens 5.8 in, and wait until it shows 75%.
+3. Bend it. Click the orange grip at its right tip, and press the Left arrow key once. Both tips move
+   in, and the opening reads 5.4 in.
+4. Read its figures. Each is the ringers in 100 throws, beside the change from the shoe before. Every
+   shoe gets the same luck here, so you'll see exactly these numbers.
+
+   | Shoe | Backyard | Blue Clay | The Twins | Fence Post | Hardpan Hill | Gatekeeper | Overall |
+   |-|-|-|-|-|-|-|-|
+   | Farrier | 58 | 69 | 64 | 23 | 56 | 58 | 55% |
+   | Half moon | 87 (+29) | 81 (+12) | 74 (+10) | 68 (+45) | 64 (+8) | 73 (+15) | 75% (+20) |
+   | Yours | 87 | 87 (+6) | 77 (+3) | 63 (−5) | 58 (−6) | 71 (−2) | 74% (−1) |
+
+5. Click "Backyard" among the figures. Practice opens at the coach's aim, which is 38 ft 7 in,
+   1.25 turns, 2.0 in left.
+6. Click "Throw". The shoe flies, and the judge says how it ended, most often with "Ringer!". Then click
+   "Throw 100". The luck is new each time here, but you'll nearly always see from 80 to 96 ringers.
 
 ## The rules
 
@@ -160,9 +179,10 @@ To run it, with Node 22.15 or later:
 
 ## What's proved
 
-The claims are in site/src/rules, except the one on picking. They cover the rules' answers, and don't
-say that an answer always comes. Three jobs are only tested throughout: drawing the answers, giving the
-rules the right shoe, pitch and aim, and saving things, reading them back and sharing them between tabs.
+A claim is a statement in the code that `stet prove` proves for every input. The claims are in
+site/src/rules, except the one on picking. They cover the rules' answers, and don't say that an answer
+always comes. Three jobs are only tested throughout: drawing the answers, giving the rules the right
+shoe, pitch and aim, and saving things, reading them back and sharing them between tabs.
 
 - **The bar.** However it's bent, it has 30 links, each within a thousandth of an inch of 0.6 inches.
 - **Inspection.** A shape is accepted exactly when it doesn't cross itself, doesn't touch itself, and
@@ -229,6 +249,8 @@ It's checked at run time, and not proved, that no number overflows and every len
 
 ## What's only tested
 
+`stet test` runs the tests, some of them in Chromium, and takes several minutes.
+
 - **The physics.** The shoe is a flat rigid body, seen from above. Each link drags on the ground, and
   blows act about the real balance point. Tests compare skids and balance with sums done by hand.
   They throw generated shoes of any legal shape, and send funnels and narrow necks straight onto each
@@ -247,20 +269,29 @@ It's checked at run time, and not proved, that no number overflows and every len
   drawn, the aims that are saved, and where both shoes rest. Drawn runs of bends, Undos and reloads in
   two tabs are compared with a plain list of steps, and runs of hanging, aiming and removing with a
   plain map. So are runs of picking and throwing while another tab hangs and removes shoes. Tests
-  also read back the rack and a showdown, and check when that stops.
+  also read back the rack and a showdown, and check when that stops. One follows the example above.
 - **Small screens.** Five phones' sizes and 16 others are checked against rule 27, and two of them for
-  swipes, in Chromium's imitation of a touch screen. No real phone has been tried.
+  swipes, in Chromium's imitation of a touch screen. Seven windows are checked for the drawings' sizes.
+  No real phone has been tried.
 
 Nothing tests how it sounds, or how long a frame takes.
 
 ## The code
 
-site/src/rules has no state or views, and its shapes.tests makes odd shoes for the other tests.
-forge, rack, practice and game are the four rooms, pit draws a pitch and plays a throw for the last
-two and holds their pick, and parts draws the iron and stops a double click from landing on the
-next screen, or under a list.
+The program is in site/src.
 
-It uses Stet's look, icons, tabs, dialogs, toasts, shortcuts and extra/data_table. It leaves out
+- rules has no state or views. A spec function there, or a plain model in its tests, may look like a
+  copy of the code that it checks. Keep the two apart, so that one slip can't change both.
+- forge, rack, practice and game are the four rooms. pit draws a pitch and plays a throw for the last
+  two, and holds their aims and their pick.
+- parts draws the iron, and guards against double clicks. Before you add a button or a list, read the
+  top of parts/shield.stet, which says what it needs.
+- The page's tests share helpers.tests, and rules/shapes.tests makes odd shoes for any test.
+
+site/layout.css has the three layouts, and site/style.css has the look that the rooms share. Any other
+style sheet is just for the file beside it.
+
+The page uses Stet's look, icons, tabs, dialogs, toasts, shortcuts and extra/data_table. It leaves out
 tooltips, since everything is explained on the page. extra/undo's steps can't be saved, so it only
 serves as the model in history.tests. The forge's results are buttons with bars in them, so they
 aren't a data table. It leaves out menus and the combobox too: a hung shoe's four buttons fit in its

@@ -1,5 +1,5 @@
 import test_tabs { BrowserTab, becomes_true, css, open_tab, wait }
-import ../helpers { hang_pattern, put_on_anvil, settings, slider_values, wait_for_figures }
+import ../helpers { hang_pattern, opening, put_on_anvil, settings, slider_values, wait_for_figures }
 import ../rules/coach
 import ../rules/patterns { Pattern }
 import ../rules/shapes { deep_hooks, s_for_clay, s_for_sand }
@@ -76,6 +76,30 @@ test "a shoe is compared with the last that the forge tried, and not with one th
   tab.click("Forge")
   wait_for_bench(tab)
   expect figures(tab) == "87 81 74 68 64 73 75%" and changes(tab) == "+24 +12 +8 +39 +10 +13 +18"
+}
+
+test "README.md's example runs as it's shown" {
+  set_time_limit(120s)
+  tab = open_tab("/")
+  wait_for_bench(tab)
+  expect opening(tab) == ["3.5 in"] and figures(tab) == "58 69 64 23 56 58 55%"
+  tab.click("Half moon")
+  wait_for_bench(tab)
+  expect opening(tab) == ["5.8 in"] and figures(tab) == "87 81 74 68 64 73 75%"
+
+  tab.click("The right tip")
+  tab.press("left")
+  wait_for_bench(tab)
+  expect opening(tab) == ["5.4 in"]
+  expect figures(tab) == "87 87 77 63 58 71 74%" and changes(tab) == "+6 +3 −5 −6 −2 −1"
+
+  tab.click(css(".trial:nth-child(1)"))
+  expect settings(tab) == ["38 ft 7 in", "1.25 turns", "2.0 in left"]
+  wait(1s)
+  tab.click("Throw")
+  expect becomes_true(10s, () => tab.count(css(".report")) == 1)
+  tab.click("Throw 100")
+  expect 80 <= tab.count(css(".scattered.ringer")) <= 96
 }
 
 test "choosing a pitch takes its aim into practice" {
